@@ -1,0 +1,60 @@
+// Reads a CSV file's cells by column name, with errors that say which line to mend.
+import csv
+
+pub data BadFile { file: Text, line: Size, reason: Text }
+
+pub BadFile is Shown {
+  fn text(self) -> Text { "{@file}, line {@line}: {@reason}" }
+}
+
+pub type Row { file: Text, line: Size, cells: Map<Text, Text> }
+
+// Returns the rows below the header. It leaves out rows of empty cells, which spreadsheets add.
+pub fn read_rows(file: Str, text: Str, columns: [Str]) -> List<Row> {
+  lines = read_lines(file, text)
+  header = lines.first() else fail BadFile { file, line: 1, reason: "there's no header" }
+  for column in columns {
+    if header.cells.count(name => name == column) != 1 {
+      fail BadFile { file, line: header.number, reason: "it needs one column called {column}" }
+    }
+  }
+
+  var rows = List<Row>()
+  for line in lines[1..] {
+    if line.cells.size != header.cells.size {
+      reason = "it has {line.cells.size.with_noun("cell", "cells")}, not {header.cells.size}"
+      fail BadFile { file, line: line.number, reason }
+    }
+
+    var cells = Map<Text, Text>()
+    for at, name in header.cells { cells[name] = line.cells[at] }
+    rows.push(Row { file, line: line.number, cells })
+  }
+
+  rows
+}
+
+type Line { number: Size, cells: List<Text> }
+
+fn read_lines(file: Str, text: Str) -> List<Line> {
+  var reader = csv.reader(text, ','), lines = List<Line>()
+  while reader.next() catch e {
+    fail BadFile { file, line: e.line, reason: "{e.kind.message()}" }
+  } {
+    cells = reader.row.map(cell => copy cell.trim())
+    if cells.any(cell => not cell.is_empty()) { lines.push(Line { number: reader.line, cells }) }
+  }
+
+  lines
+}
+
+pub fn Row.error(self, reason: Str) -> BadFile { BadFile { file: @file, line: @line, reason } }
+
+pub fn Row.cell(self, column: Str) -> Str {
+  @cells.get(column) else panic("read_rows was asked for this column")
+}
+
+// Parses a cell. `expected` finishes the sentence "This column must be …".
+pub fn Row.parse<T: Owned>(self, column: Str, expected: Str, parser: fn(Str) -> T?) -> T {
+  parser(@cell(column)) else fail @error("{column} must be {expected}, not \"{@cell(column)}\"")
+}

@@ -1,0 +1,86 @@
+// What's fixed for the day: the stations, the trains, the trips and tomorrow's first departures.
+
+pub const minutes_per_day = 24 * 60
+
+// Minutes since the service day's first midnight. The day runs on past the next one, as in 24:35.
+pub type Time = Int where 0 <= it < 2 * minutes_per_day
+pub type Minutes = u16
+pub type Cars = u8 where it >= 1
+
+pub type Km = Decimal(2)
+
+// A distance that was read from a file. The bound keeps a day's total far from overflowing.
+pub type Distance = Km where 0 <= it <= 1_000_000
+
+// `count` sidings, each of which holds one train of up to `cars`.
+pub data Sidings { count: u16, cars: Cars }
+
+pub data Station {
+  code: Text,
+  turnaround: Minutes,
+  sidings: List<Sidings>,
+  inspections: u16,  // how many trains it can inspect in a night
+  inspection_minutes: Minutes,
+}
+
+// The three distances are all measured from the train's last inspection.
+pub data Train {
+  name: Text,
+  cars: Cars,
+  starts_at: Text,
+  km: Distance,
+  due_km: Distance,
+  limit_km: Distance,
+}
+
+pub data Trip {
+  number: Text,
+  from: Text,
+  departs: Time,
+  to: Text,
+  arrives: Time,
+  km: Distance,
+  min_cars: Cars,
+  max_cars: Cars,
+  turnaround: Minutes,  // that of the station it leaves from
+} where departs < arrives
+
+// Both lists of trips are in order of departure.
+pub data Timetable {
+  stations: List<Station>,
+  trains: List<Train>,
+  trips: List<Trip>,
+  tomorrow: List<Trip>,
+}
+
+pub fn Timetable.find_trip(self, number: Str) -> Size? {
+  @trips.find_where(trip => trip.number == number)
+}
+
+pub fn Timetable.find_train(self, name: Str) -> Size? {
+  @trains.find_where(train => train.name == name)
+}
+
+// Reads a time such as 05:07 or 24:35.
+pub fn parse_time(text: Str) -> Time? {
+  (before, some(after)) = text.cut(':') else return none
+  if before.size > 2 or after.size != 2 { return none }
+  hours = try before.parse_digits(10)
+  minutes = try after.parse_digits(10)
+  if minutes >= 60 { return none }
+  Time.of(hours * 60 + minutes)
+}
+
+pub fn clock(time: Time) -> Text { "{(time / 60).zero_pad(2)}:{(time % 60).zero_pad(2)}" }
+
+pub fn km_text(km: Km) -> Text { km.text().without_trailing_zeros().with_commas() }
+
+test "every time reads back" (time: Time) { expect parse_time(clock(time)) == time }
+
+test "what isn't a time is refused" {
+  expect parse_time(each("", "5", "5:7", ":07", "05:60", "48:00", "-1:00", "005:00", "5:0x"))
+    is none
+}
+
+expect parse_time("5:07") == 307 and parse_time("24:35") == 1475
+expect km_text(1200) == "1,200" and km_text(53.2) == "53.2"

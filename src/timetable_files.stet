@@ -1,0 +1,132 @@
+// Reads the timetable from its four CSV files, and checks that they agree with each other.
+import ./sheet { BadFile, Row, read_rows }
+import ./timetable { Cars, Distance, Km, Sidings, Station, Time, Timetable, Train, Trip }
+
+pub data Files { stations: Text, trains: Text, trips: Text, tomorrow: Text }
+
+pub fn parse(files: Files) -> Timetable {
+  stations = parse_stations(files.stations)
+  trains = parse_trains(files.trains, stations)
+  trips = parse_trips("trips.csv", files.trips, stations)
+  tomorrow = parse_trips("tomorrow.csv", files.tomorrow, stations)
+  Timetable { stations, trains, trips, tomorrow }
+}
+
+fn parse_stations(text: Str) -> List<Station> {
+  columns = ["station", "turnaround", "sidings", "inspections", "inspection_minutes"]
+  var stations = List<Station>(), seen = Set<Text>()
+  for row in read_rows("stations.csv", text, columns) {
+    stations.push(Station {
+      code: new_name(row, "station", edit seen),
+      turnaround: number(row, "turnaround"),
+      sidings: row.parse(
+        "sidings",
+        "empty, or counts and lengths such as 4x12 1x15",
+        parse_sidings,
+      ),
+      inspections: number(row, "inspections"),
+      inspection_minutes: number(row, "inspection_minutes"),
+    })
+  }
+
+  stations
+}
+
+fn parse_trains(text: Str, stations: [Station]) -> List<Train> {
+  columns = ["train", "cars", "starts_at", "km", "due_km", "limit_km"]
+  var trains = List<Train>(), seen = Set<Text>()
+  for row in read_rows("trains.csv", text, columns) {
+    train = Train {
+      name: new_name(row, "train", edit seen),
+      cars: cars(row, "cars"),
+      starts_at: station(row, "starts_at", stations).code,
+      km: distance(row, "km"),
+      due_km: distance(row, "due_km"),
+      limit_km: distance(row, "limit_km"),
+    }
+
+    if train.due_km > train.limit_km { fail row.error("due_km is above limit_km") }
+    trains.push(train)
+  }
+
+  if trains.is_empty() {
+    fail BadFile { file: "trains.csv", line: 1, reason: "it lists no trains" }
+  }
+
+  trains
+}
+
+fn parse_trips(file: Str, text: Str, stations: [Station]) -> List<Trip> {
+  columns = ["trip", "from", "departs", "to", "arrives", "km", "min_cars", "max_cars"]
+  var trips = List<Trip>(), seen = Set<Text>()
+  for row in read_rows(file, text, columns) {
+    (departs, arrives) = (time(row, "departs"), time(row, "arrives"))
+    if arrives <= departs {
+      fail row.error("it must arrive after it departs (after midnight, write 00:35 as 24:35)")
+    }
+
+    origin = station(row, "from", stations)
+    trip = Trip {
+      number: new_name(row, "trip", edit seen),
+      from: origin.code,
+      departs,
+      to: station(row, "to", stations).code,
+      arrives,
+      km: distance(row, "km"),
+      min_cars: cars(row, "min_cars"),
+      max_cars: cars(row, "max_cars"),
+      turnaround: origin.turnaround,
+    }
+
+    if trip.min_cars > trip.max_cars { fail row.error("min_cars is above max_cars") }
+    trips.push(trip)
+  }
+
+  trips.sort_by(trip => trip.departs)
+  trips
+}
+
+fn new_name(row: Row, column: Str, edit seen: Set<Text>) -> Text {
+  name = row.cell(column)
+  if name.is_empty() or name.chars.any(char => char.is_unsafe_to_print()) {
+    fail row.error("{column} must be a name on one line")
+  }
+
+  if seen.has(name) { fail row.error("{column} {name} is listed twice") }
+  seen.add(name)
+  name
+}
+
+fn station(row: Row, column: Str, stations: [Station]) -> read Station {
+  code = row.cell(column)
+  stations.first_where(each_station => each_station.code == code)
+    else fail row.error("{column} is \"{code}\", which isn't in stations.csv")
+}
+
+fn number(row: Row, column: Str) -> u16 {
+  row.parse(column, "a whole number from 0 to 65,535", text => u16.of(try text.to_u64()))
+}
+
+fn cars(row: Row, column: Str) -> Cars { row.parse(column, "from 1 to 255", parse_cars) }
+
+fn time(row: Row, column: Str) -> Time {
+  row.parse(column, "a time from 00:00 to 47:59", timetable.parse_time)
+}
+
+fn distance(row: Row, column: Str) -> Distance {
+  row.parse(column, "from 0 to 1000000, with up to two decimals", text => {
+    Distance.of(try Km.read(text))
+  })
+}
+
+fn parse_cars(text: Str) -> Cars? { Cars.of(try u8.of(try text.to_u64())) }
+
+fn parse_sidings(text: Str) -> List<Sidings>? {
+  var sidings = List<Sidings>()
+  for word in text.words() {
+    (count, some(length)) = word.cut('x') else return none
+    sidings.push(Sidings { count: try u16.of(try count.to_u64()), cars: try parse_cars(length) })
+  }
+
+  sidings
+}
