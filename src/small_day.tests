@@ -1,4 +1,5 @@
 // A day that's small enough to check by hand, which the other tests share.
+import ./plan as plans { Plan }
 import ./timetable { Timetable }
 import ./timetable_files { Files }
 
@@ -35,3 +36,22 @@ pub fn files() -> Files {
 }
 
 pub fn day() -> Timetable { timetable_files.parse(files()) }
+
+// Builds a plan from rows of trip numbers, as in "101 102 | 201 202 | 301".
+pub fn plan_on(take timetable: Timetable, rows: Str) -> Plan {
+  var built = Plan.new(timetable)
+  for train, row in rows.split('|').list() {
+    for number in row.words() {
+      built.assign(train, built.day.find_trip(number) else panic("the day has that trip"))
+    }
+  }
+
+  built
+}
+
+pub fn plan(rows: Str) -> Plan { plan_on(day(), rows) }
+
+// The reverse of `plan`.
+pub fn rows_text(shown: Plan) -> Text {
+  shown.rows.map(row => row.map(trip => copy shown.day.trips[trip].number).join(" ")).join(" | ")
+}
