@@ -7,8 +7,8 @@ pub type Fault =
   | wrong_length
   | over_limit(by: Km)
 
-pub spec fn stands_at(train: Train, worked: [Trip], station: Str) -> Bool {
-  if worked.size == 0 { train.starts_at == station } else { worked[worked.size - 1].to == station }
+pub spec fn place(train: Train, worked: [Trip]) -> Str {
+  if worked.size == 0 { train.starts_at } else { worked[worked.size - 1].to }
 }
 
 pub spec fn has_turned(worked: [Trip], trip: Trip) -> Bool {
@@ -24,14 +24,14 @@ pub spec fn is_within_limit(train: Train, trips: [Trip]) -> Bool {
 }
 
 pub spec fn can_work(train: Train, worked: [Trip], trip: Trip) -> Bool {
-  stands_at(train, worked, trip.from)
+  place(train, worked) == trip.from
     and has_turned(worked, trip)
     and is_right_length(train, trip)
     and is_within_limit(train, worked + [trip])
 }
 
 pub fn station_after(train: Train, worked: [Trip]) -> Str {
-  claim stands_at(train, worked, result)
+  claim result == place(train, worked)
 
   if worked.last() is some(trip) { trip.to } else { train.starts_at }
 }
@@ -51,8 +51,10 @@ pub fn arrival_after(worked: [Trip]) -> Time? {
 pub fn km_after(train: Train, worked: [Trip]) -> Km {
   claim result.units == train.km.units + worked.sum(trip => trip.km.units)
 
-  Km.units(train.km.units + worked.sum(trip => trip.km.units))
+  train.km + total_km(worked)
 }
+
+pub fn total_km(trips: [Trip]) -> Km { Km.units(trips.sum(trip => trip.km.units)) }
 
 pub fn length_suits(train: Train, trip: Trip) -> Bool {
   trip.min_cars <= train.cars <= trip.max_cars
