@@ -22,8 +22,20 @@ pub fn Plan.new(take day: Timetable) -> Plan {
   Plan { day: Frozen.of(day), rows }
 }
 
+// A row's cells include the empty one after its last trip.
+pub fn Plan.has_cell(self, cell: Cell) -> Bool {
+  cell.train < @rows.size and cell.column <= @rows[cell.train].size
+}
+
+pub spec fn row_trips(plan: Plan, train: Int) -> [Trip] {
+  require 0 <= train < plan.rows.size
+
+  plan.rows[train].map(trip => plan.day.trips[trip])
+}
+
 pub fn Plan.trips_of(self, train: Size) -> List<Trip> {
   require train < @rows.size
+  claim result == row_trips(self, train)
 
   @rows[train].map(trip => @day.trips[trip])
 }
@@ -79,4 +91,24 @@ pub fn Plan.assign(edit self, train: Size, trip: Size) {
   @unassign(trip)
   column = @rows[train].count(other => other < trip)
   @rows[train].insert(column, trip)
+}
+
+// Swaps two rows from these cells on. The exchange module decides when that's allowed.
+pub fn Plan.swap_rests(edit self, a: Cell, b: Cell) {
+  require @has_cell(a) and @has_cell(b) and a.train != b.train
+  claim identical(@day, old @day)
+  claim @rows[a.train] == (old @rows)[a.train][..a.column] + (old @rows)[b.train][b.column..]
+  claim @rows[b.train] == (old @rows)[b.train][..b.column] + (old @rows)[a.train][a.column..]
+  claim every train, row in @rows {
+    train == a.train or train == b.train or row == (old @rows)[train]
+  }
+
+  claim every trip in 0..@day.trips.size {
+    times_worked(@rows, trip) == times_worked(old @rows, trip)
+  }
+
+  rest_of_a = @rows[a.train].split_off(a.column)
+  rest_of_b = @rows[b.train].split_off(b.column)
+  @rows[a.train].append(rest_of_b)
+  @rows[b.train].append(rest_of_a)
 }
