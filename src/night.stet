@@ -1,0 +1,157 @@
+// Where each train ends the night, and what that means for sidings, inspections and the morning.
+import ./checks
+import ./matching
+import ./plan { Plan, row_trips }
+import ./timetable { Cars, Km, Station, Timetable, Train, Trip, minutes_per_day }
+
+pub type Inspection = not_due | booked | missed
+
+// A train at the end of its day.
+pub data Stabled {
+  train: Train,
+  station: Text,
+  free_at: Size,  // the minute by which it has arrived, and had any inspection
+  km: Km,         // before that inspection
+  inspection: Inspection,
+}
+
+pub data Siding { station: Text, cars: Cars }
+
+pub data Night {
+  trains: List<Stabled>,
+  sidings: List<Siding>,
+  occupants: List<Size?>,    // for each siding, its train
+  first_trips: List<Size?>,  // for each train, its trip in the timetable's `tomorrow`
+}
+
+pub type Problem = no_siding(train: Size) | not_inspected(train: Size) | no_train(departure: Size)
+
+pub fn Night.new(plan: Plan) -> Night {
+  claim result.trains.size == plan.rows.size
+  claim every at, stabled in result.trains {
+    stabled.train == plan.day.trains[at]
+      and stabled.station == checks.place(plan.day.trains[at], row_trips(plan, at))
+  }
+
+  claim result.occupants.size == result.sidings.size
+  claim every at, occupant in result.occupants {
+    if occupant is some(train) {
+      train < result.trains.size
+        and result.trains[train].station == result.sidings[at].station
+        and result.trains[train].train.cars <= result.sidings[at].cars
+    }
+  }
+
+  claim result.first_trips.size == result.trains.size
+  claim every train, first_trip in result.first_trips {
+    if first_trip is some(at) {
+      at < plan.day.tomorrow.size and is_ready_for(result.trains[train], plan.day.tomorrow[at])
+    }
+  }
+
+  var trains = List.filled_by(plan.rows.size, train => stable(plan, train))
+  book_inspections(edit trains, plan.day.stations)
+  sidings = list_sidings(plan.day.stations, trains)
+  occupants = matching.share_out(trains.size, sidings.size, (train, at) => {
+    trains[train].train.cars <= sidings[at].cars and trains[train].station == sidings[at].station
+  })
+
+  first_trips = matching.share_out(plan.day.tomorrow.size, trains.size, (at, train) => {
+    can_start(trains[train], plan.day.tomorrow[at])
+  })
+
+  Night { trains, sidings, occupants, first_trips }
+}
+
+// A train that's due has missed its inspection until one is booked.
+fn stable(plan: Plan, at: Size) -> Stabled {
+  require at < plan.rows.size
+
+  (train, trips) = (plan.day.trains[at], plan.trips_of(at))
+  km = checks.km_after(train, trips)
+  Stabled {
+    train,
+    station: checks.station_after(train, trips),
+    free_at: checks.arrival_after(trips) else 0,
+    km,
+    inspection: if km >= train.due_km { :missed } else { :not_due },
+  }
+}
+
+// A station's places go to the due trains that have the least distance left.
+fn book_inspections(edit trains: List<Stabled>, stations: [Station]) {
+  claim trains.size == (old trains).size
+  claim every at, stabled in trains {
+    stabled.train == (old trains)[at].train and stabled.station == (old trains)[at].station
+  }
+
+  for station in stations {
+    var due = List<Size>()
+    for at, stabled in trains {
+      if stabled.inspection is :missed and stabled.station == station.code { due.push(at) }
+    }
+
+    due.sort_by(at => trains[at].train.limit_km - trains[at].km)
+    for at in due.first_items(station.inspections) {
+      trains[at].inspection = :booked
+      trains[at].free_at += station.inspection_minutes
+    }
+  }
+}
+
+// Leaves out sidings that there aren't the trains to fill, so that a huge count costs nothing.
+fn list_sidings(stations: [Station], trains: [Stabled]) -> List<Siding> {
+  var sidings = List<Siding>()
+  for station in stations {
+    trains_here = trains.count(stabled => stabled.station == station.code)
+    for group in station.sidings {
+      sidings.grow_by(min(Int(group.count), trains_here), Siding {
+        station: station.code,
+        cars: group.cars,
+      })
+    }
+  }
+
+  sidings
+}
+
+pub spec fn is_ready_for(stabled: Stabled, trip: Trip) -> Bool {
+  stabled.station == trip.from
+    and checks.is_right_length(stabled.train, trip)
+    and stabled.free_at + trip.turnaround <= 24 * 60 + trip.departs
+    and trip.km.units + (if stabled.inspection is :booked { 0 } else { stabled.km.units })
+      <= stabled.train.limit_km.units
+}
+
+fn can_start(stabled: Stabled, trip: Trip) -> Bool {
+  km_since_inspection: Km = if stabled.inspection is :booked { 0 } else { stabled.km }
+  stabled.station == trip.from
+    and checks.length_suits(stabled.train, trip)
+    and minutes_per_day + trip.departs - stabled.free_at >= trip.turnaround
+    and km_since_inspection <= stabled.train.limit_km - trip.km
+}
+
+pub fn Night.has_siding(self, train: Size) -> Bool { @occupants.has(train) }
+
+pub fn Night.train_for(self, departure: Size) -> Size? { @first_trips.find(departure) }
+
+pub fn Night.problems(self, day: Timetable) -> List<Problem> {
+  claim every train in 0..@trains.size { result.has(:no_siding(train)) != @occupants.has(train) }
+  claim every train, stabled in @trains {
+    result.has(:not_inspected(train)) == (stabled.inspection is :missed)
+  }
+
+  claim every at in 0..day.tomorrow.size { result.has(:no_train(at)) != @first_trips.has(at) }
+
+  var found = List<Problem>()
+  for train, stabled in @trains {
+    if not @has_siding(train) { found.push(:no_siding(train)) }
+    if stabled.inspection is :missed { found.push(:not_inspected(train)) }
+  }
+
+  for departure in 0..day.tomorrow.size {
+    if @train_for(departure) is none { found.push(:no_train(departure)) }
+  }
+
+  found
+}

@@ -1,0 +1,87 @@
+import ./small_day
+import ./timetable { Sidings }
+
+// R1 ends at TNA and is due there. After the exchange at CSMT, it ends at KYN.
+const before_exchange = "101 102 | 201 202 | 301 302"
+const after_exchange = "101 202 | 201 102 | 301 302"
+
+fn problems_with(rows: Str, change: fn(edit Timetable)) -> List<Problem> {
+  var day = small_day.day()
+  change(edit day)
+  Night.new(small_day.plan_on(day, rows)).problems(day)
+}
+
+test "a train that's due has to end where it can be inspected" {
+  expect problems_with(before_exchange, _ => {}) == [:not_inspected(0)]
+  expect problems_with(after_exchange, _ => {}).is_empty()
+}
+
+test "a train is due once it reaches its distance" {
+  expect problems_with(before_exchange, day => day.trains[0].due_km = 986.2) == [:not_inspected(0)]
+  expect problems_with(before_exchange, day => day.trains[0].due_km = 986.21).is_empty()
+}
+
+test "the one inspection goes to the train with the least distance left" {
+  expect problems_with(after_exchange, day => day.trains[2].km = 899) == [:not_inspected(2)]
+  expect problems_with(after_exchange, day => day.trains[2].km = 901) == [:not_inspected(0)]
+}
+
+test "a train with no trips stays where it started" {
+  night = Night.new(small_day.plan(""))
+  expect night.trains.map(stabled => copy stabled.station).join(" ") == "KYN TNA KYN"
+}
+
+test "a siding holds one train, which has to fit" {
+  expect problems_with(after_exchange, day => day.stations[2].sidings[0].count = 1)
+    == [:no_siding(2)]
+  expect problems_with(after_exchange, day => day.stations[2].sidings[0].cars = 14)
+    == [:no_siding(2)]
+}
+
+test "a short train leaves the long siding to a long train" {
+  expect problems_with(after_exchange, day => {
+    day.stations[2].sidings = [Sidings { count: 1, cars: 15 }, Sidings { count: 65535, cars: 12 }]
+  }).is_empty()
+}
+
+test "one train can't cover two first departures, and the earlier one gets it" {
+  expect problems_with("101 202 | 201 102 | 301", day => day.trains[0].cars = 15) == [:no_train(1)]
+}
+
+test "a first departure needs the right length, even if the count is right" {
+  expect problems_with(after_exchange, day => day.trains[2].cars = 12) == [:no_train(1)]
+}
+
+test "a first departure waits for the inspection, and then for the turnaround" {
+  // R3 reaches KYN at 00:55, and 301 leaves at 05:10 after 6 minutes to turn.
+  for minutes in [249, 250] {
+    expect problems_with("| | 301 302", day => {
+      day.trains[2].km = 900
+      day.stations[2].inspection_minutes = u16(minutes)
+    }) == if minutes == 249 { [] } else { [:no_train(1)] }
+  }
+}
+
+test "a first departure can't take a train past its limit, unless it was inspected" {
+  expect problems_with(before_exchange, day => day.trains[0].limit_km = 1019.19)
+    == [:not_inspected(0), :no_train(2)]
+  expect problems_with(after_exchange, day => day.trains[0].limit_km = 1006.4).is_empty()
+}
+
+type Few = u16 where it < 4
+
+test "as many trains are stabled as the sidings allow" (is_long: [Bool; 3], short: Few, long: Few) {
+  found = problems_with("", day => {
+    day.tomorrow.clear()
+    day.stations[0].sidings = [
+      Sidings { count: long, cars: 15 },
+      Sidings { count: short, cars: 12 },
+    ]
+    for at in 0..3 {
+      day.trains[at].starts_at = "CSMT"
+      day.trains[at].cars = if is_long[at] { 15 } else { 12 }
+    }
+  })
+
+  expect found.size == max(0, max(3 - Int(short) - long, is_long.count(each => each) - long))
+}
