@@ -1,0 +1,41 @@
+import ./small_day
+
+test "the workings give each train's trips, their faults, and what's uncovered" {
+  expect workings(small_day.plan("101 102 | 201 302 |")).lines().join("\n") == """
+    train,trip,from,departs,to,arrives,km,status,km_since_inspection,faults
+    R1,101,KYN,05:00,CSMT,06:20,53.20,covered,953.20,
+    R1,102,CSMT,06:40,TNA,07:35,33.00,covered,986.20,
+    R2,201,TNA,05:30,CSMT,06:25,33.00,covered,133.00,
+    R2,302,CSMT,23:50,KYN,24:55,53.20,fault,186.20,"302 takes 15 cars, and R2 has 12"
+    ,301,KYN,05:10,CSMT,06:15,53.20,uncovered,,
+    ,202,CSMT,06:45,KYN,08:05,53.20,uncovered,,
+    """
+}
+
+test "the stabling gives each train's night, and the departures that have no train" {
+  expect stabling(small_day.plan("101 102 | | 301 302")).lines().join("\n") == """
+    train,cars,station,km_since_inspection,siding,inspection,tomorrow,status
+    R1,12,TNA,986.20,yes,missed,201,problem
+    R2,12,TNA,100.00,no,not due,,problem
+    R3,15,KYN,206.40,yes,not due,101,ok
+    ,,KYN,,,,301,uncovered
+    """
+}
+
+type TrainId = Size where it < 3
+
+test "every trip is exported once, with its train or as uncovered" (workers: [TrainId?; 6]) {
+  var plan = small_day.plan("")
+  for trip, worker in workers {
+    if worker is some(train) { plan.assign(train, trip) }
+  }
+
+  lines = csv.rows(workings(plan), ',')
+  expect lines.size == 7
+  for trip, worker in workers {
+    line =
+      lines.first_where(cells => cells[1] == plan.day.trips[trip].number) else panic("it's lost")
+    expect line[0] == if worker is some(train) { "R{train + 1}" } else { "" }
+    expect (line[7] == "uncovered") == (worker is none)
+  }
+}

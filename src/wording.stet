@@ -1,0 +1,43 @@
+// The words for trips, faults and the night, which the screens and the exports share.
+import ./checks { Fault }
+import ./night { Inspection, Night, Problem }
+import ./timetable { Timetable, Train, Trip, clock, km_text }
+
+pub fn lengths(trip: Trip) -> Text {
+  if trip.min_cars == trip.max_cars { return "{trip.min_cars} cars" }
+  "{trip.min_cars} to {trip.max_cars} cars"
+}
+
+pub fn journey(trip: Trip) -> Text {
+  "{trip.from} {clock(trip.departs)} → {trip.to} {clock(trip.arrives)}"
+}
+
+pub fn fault(train: Train, trip: Trip, found: Fault) -> Text {
+  match found {
+    :wrong_station(at) => "{trip.number} leaves from {trip.from}, but {train.name} is at {at}"
+    :no_time_to_turn(minutes) if minutes < 0 =>
+      "{trip.number} leaves {-minutes} min before {train.name} arrives"
+    :no_time_to_turn(minutes) =>
+      "{train.name} has {minutes} min to turn for {trip.number}, and needs {trip.turnaround}"
+    :wrong_length => "{trip.number} takes {lengths(trip)}, and {train.name} has {train.cars}"
+    :over_limit(by) => "{trip.number} takes {train.name} {km_text(by)} km past its inspection limit"
+  }
+}
+
+pub table inspection(state: Inspection) -> Str {
+  :not_due => "not due"
+  :booked  => "booked"
+  :missed  => "missed"
+}
+
+pub fn problem(day: Timetable, tonight: Night, found: Problem) -> Text {
+  match found {
+    :no_siding(at) => "{day.trains[at].name} has no siding at {tonight.trains[at].station}"
+    :not_inspected(at) =>
+      "{day.trains[at].name} is due, but can't be inspected at {tonight.trains[at].station}"
+    :no_train(at) => {
+      trip = day.tomorrow[at]
+      "Tomorrow's {trip.number} has no train at {trip.from} for {clock(trip.departs)}"
+    }
+  }
+}
