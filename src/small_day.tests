@@ -35,6 +35,16 @@ pub fn files() -> Files {
   }
 }
 
+pub fn named_files() -> List<(Text, Text)> {
+  Files { stations, trains, trips, tomorrow } = files()
+  [
+    ("stations.csv", stations),
+    ("trains.csv", trains),
+    ("trips.csv", trips),
+    ("tomorrow.csv", tomorrow),
+  ]
+}
+
 pub fn day() -> Timetable { timetable_files.parse(files()) }
 
 // Builds a plan from rows of trip numbers, as in "101 102 | 201 202 | 301".
