@@ -18,3 +18,10 @@ pub fn App.move_to(edit self, train: Int, column: Int) {
 pub fn App.move_by(edit self, trains: Int, columns: Int) {
   @move_to(@cursor.train + trains, @cursor.column + columns)
 }
+
+// Goes to the next trip that has a fault, if there is one, and from the last round to the first.
+pub fn App.next_fault(edit self) {
+  cells = @review.faulty_cells()
+  later = cells.first_where(cell => (cell.train, cell.column) > (@cursor.train, @cursor.column))
+  @cursor = later else cells.first() else return
+}

@@ -7,8 +7,8 @@ import ./styles
 import ./timetable { Timetable }
 
 const page_rows = 10
-const km_width = 8
-const inspection_width = 11
+const km_width = 7
+const inspection_width = 8
 
 pub fn show(edit app: App) {
   ui.canvas((edit frame) => draw(edit frame, app))
@@ -21,6 +21,7 @@ pub fn show(edit app: App) {
   if ui.is_pressed(:page_down) { app.move_by(page_rows, 0) }
   if ui.is_pressed(:home) { app.move_to(app.cursor.train, 0) }
   if ui.is_pressed(:end) { app.move_to(app.cursor.train, Int.max_value()) }
+  if ui.is_pressed(:char('f')) { app.next_fault() }
 }
 
 // The screen columns at which each part of a row begins, and which of the grid's columns are shown.
@@ -92,7 +93,7 @@ fn draw_header(edit frame: Frame, layout: Layout) {
 
   frame.put(layout.station, 0, "Night", styles.muted)
   frame.put(layout.km, 0, "km".pad_start(km_width - 1), styles.muted)
-  frame.put(layout.inspection, 0, "Inspection", styles.muted)
+  frame.put(layout.inspection, 0, "Insp.", styles.muted)
 }
 
 fn draw_trips(edit frame: Frame, line: Int, app: App, at: Size, layout: Layout) {

@@ -1,6 +1,7 @@
 // The whole screen, and the keys that work anywhere in it.
 import extra/term_ui as ui
 import ./app { App }
+import ./details_view
 import ./grid_view
 import ./styles
 
@@ -8,6 +9,7 @@ import ./styles
 pub fn show(edit app: App) {
   summary(app)
   grid_view.show(edit app)
+  details_view.show(app)
   ui.label("q quit", style: styles.muted)
   if ui.is_pressed(:char('q')) { ui.quit() }
 }

@@ -30,7 +30,7 @@ fn Desk.press(edit self, keys: Str) -> Text {
 test "each row shows a train's trips and its night" {
   var desk = Desk.new(all_covered)
   expect desk.press("").contains("""
-    Train Cars From 1 2 3 Night km Inspection
+    Train Cars From 1 2 3 Night km Insp.
     R1 12 KYN │ 101 102 · │ TNA 986 missed!
     R2 12 TNA │ 201 202 · │ KYN 186
     R3 15 KYN │ 301 302 · │ KYN 206
@@ -55,7 +55,28 @@ test "the cursor stays inside the grid" {
 }
 
 test "a long row scrolls, and an edge shows a fault that's out of sight" {
-  var desk = Desk.new("101 301 201 102 202 302 | |", (61, 24))
+  var desk = Desk.new("101 301 201 102 202 302 | |", (57, 24))
   expect desk.press("").contains("│ 101 301! 201! !")
   expect desk.press(end).contains("! 202! 302! · │")
+}
+
+test "the details follow the cursor" {
+  var desk = Desk.new(all_covered)
+  screen = desk.press(right)
+  expect screen.contains("R1 · due for inspection at 950 km · limit 1,100 km")
+  expect screen.contains("Stands at CSMT from 06:20 for 20 min · 953.2 km since inspection")
+  expect screen.contains("Then 102 CSMT 06:40 → TNA 07:35 · 33 km · 12 cars")
+  expect screen.contains("Tonight TNA · 986.2 km · inspection missed · 201 at 05:30")
+  expect desk.press(right).contains("Then no more trips")
+}
+
+test "f goes from fault to fault, and each is explained" {
+  var desk = Desk.new("101 301 202 302 | 102 |")
+  screen = desk.press("f")
+  expect screen.contains("! 301 leaves from KYN, but R1 is at CSMT")
+  expect screen.contains("! 301 leaves 70 min before R1 arrives")
+  expect screen.contains("! 301 takes 15 cars, and R1 has 12")
+  expect desk.press("f").contains("! 302 takes R1 12.8 km past its inspection limit")
+  expect desk.press("f").contains("! 102 leaves from CSMT, but R2 is at TNA")
+  expect desk.press("f") == screen
 }

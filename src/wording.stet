@@ -3,13 +3,17 @@ import ./checks { Fault }
 import ./night { Inspection, Night, Problem }
 import ./timetable { Timetable, Train, Trip, clock, km_text }
 
-pub fn lengths(trip: Trip) -> Text {
+fn lengths(trip: Trip) -> Text {
   if trip.min_cars == trip.max_cars { return "{trip.min_cars} cars" }
   "{trip.min_cars} to {trip.max_cars} cars"
 }
 
 pub fn journey(trip: Trip) -> Text {
   "{trip.from} {clock(trip.departs)} → {trip.to} {clock(trip.arrives)}"
+}
+
+pub fn trip_details(trip: Trip) -> Text {
+  "{journey(trip)} · {km_text(trip.km)} km · {lengths(trip)}"
 }
 
 pub fn fault(train: Train, trip: Trip, found: Fault) -> Text {
@@ -28,6 +32,21 @@ pub table inspection(state: Inspection) -> Str {
   :not_due => "not due"
   :booked  => "booked"
   :missed  => "missed"
+}
+
+pub fn night_of(day: Timetable, tonight: Night, train: Size) -> Text {
+  stabled = tonight.trains[train]
+  var text = "{stabled.station} · {km_text(stabled.km)} km"
+  if not tonight.has_siding(train) { text.add(" · no siding") }
+  if stabled.inspection is not :not_due {
+    text.add(" · inspection {inspection(stabled.inspection)}")
+  }
+
+  if tonight.first_trips[train] is some(at) {
+    text.add(" · {day.tomorrow[at].number} at {clock(day.tomorrow[at].departs)}")
+  }
+
+  text
 }
 
 pub fn problem(day: Timetable, tonight: Night, found: Problem) -> Text {
