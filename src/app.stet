@@ -2,7 +2,16 @@
 import ./plan { Cell, Plan }
 import ./review { Review }
 
-pub type App { pub readonly review: Frozen<Review>, pub readonly cursor: Cell }
+// A plan to go back to, with the cell at which it was changed.
+type Version { plan: Frozen<Plan>, cursor: Cell }
+
+pub type App {
+  pub readonly review: Frozen<Review>,
+  pub readonly cursor: Cell,
+  pub notice: Text = "",
+  past: List<Version> = [],
+  future: List<Version> = [],
+}
 
 pub fn App.new(take plan: Plan) -> App {
   App { review: Frozen.of(Review.new(plan)), cursor: Cell { train: 0, column: 0 } }
@@ -24,4 +33,47 @@ pub fn App.next_fault(edit self) {
   cells = @review.faulty_cells()
   later = cells.first_where(cell => (cell.train, cell.column) > (@cursor.train, @cursor.column))
   @cursor = later else cells.first() else return
+}
+
+// Gives the trip to the cursor's train. The cursor moves on, or stays on the trip to show a fault.
+pub fn App.assign(edit self, trip: Size) {
+  var plan = @review.plan
+  plan.assign(@cursor.train, trip)
+  @change_to(plan)
+  cell = @review.plan.cell_of(trip) else panic("the trip has just been assigned")
+  is_sound = @review.faults[cell.train][cell.column].is_empty()
+  @move_to(cell.train, if is_sound { cell.column + 1 } else { cell.column })
+}
+
+// Removes the trip under the cursor, or from a row's empty cell, the trip before.
+pub fn App.remove_trip(edit self) {
+  row = @review.plan.rows[@cursor.train]
+  trip = row.get(@cursor.column) else row.last() else return
+  var plan = @review.plan
+  plan.unassign(trip)
+  @notice = "{plan.day.trips[trip].number} is now uncovered."
+  @change_to(plan)
+}
+
+pub fn App.undo(edit self) {
+  version = @past.pop() else return @notice.add("There's nothing to undo.")
+  @future.push(Version { plan: Frozen.of(@review.plan), cursor: version.cursor })
+  @show(version.plan.value, version.cursor)
+}
+
+pub fn App.redo(edit self) {
+  version = @future.pop() else return @notice.add("There's nothing to redo.")
+  @past.push(Version { plan: Frozen.of(@review.plan), cursor: version.cursor })
+  @show(version.plan.value, version.cursor)
+}
+
+fn App.change_to(edit self, take plan: Plan) {
+  @past.push(Version { plan: Frozen.of(@review.plan), cursor: @cursor })
+  @future.clear()
+  @show(plan, @cursor)
+}
+
+fn App.show(edit self, take plan: Plan, cursor: Cell) {
+  @review = Frozen.of(Review.new(plan))
+  @move_to(cursor.train, cursor.column)
 }

@@ -22,6 +22,7 @@ pub fn show(edit app: App) {
   if ui.is_pressed(:home) { app.move_to(app.cursor.train, 0) }
   if ui.is_pressed(:end) { app.move_to(app.cursor.train, Int.max_value()) }
   if ui.is_pressed(:char('f')) { app.next_fault() }
+  if ui.is_pressed(:delete) or ui.is_pressed(:backspace) { app.remove_trip() }
 }
 
 // The screen columns at which each part of a row begins, and which of the grid's columns are shown.

@@ -7,10 +7,17 @@ import ./styles
 
 // This runs again after every key or timer, so it changes the state only inside a handler.
 pub fn show(edit app: App) {
+  ui.intercept_keys(_ => {
+    app.notice.clear()  // A notice lasts until the next key.
+    false
+  })
+
   summary(app)
   grid_view.show(edit app)
   details_view.show(app)
-  ui.label("q quit", style: styles.muted)
+  status_line(app)
+  if ui.is_pressed(:char('z')) { app.undo() }
+  if ui.is_pressed(:char('Z')) { app.redo() }
   if ui.is_pressed(:char('q')) { ui.quit() }
 }
 
@@ -27,4 +34,9 @@ fn summary(app: App) {
 
 fn tally(text: Str, count: Size) {
   ui.label(text, style: if count == 0 { styles.good } else { styles.bad })
+}
+
+fn status_line(app: App) {
+  if not app.notice.is_empty() { return ui.label(app.notice, style: styles.warning) }
+  ui.label("Del remove  z undo  q quit", style: styles.muted)
 }

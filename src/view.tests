@@ -8,6 +8,7 @@ const down = "\x1b[B"
 const right = "\x1b[C"
 const left = "\x1b[D"
 const end = "\x1b[F"
+const delete = "\x1b[3~"
 const all_covered = "101 102 | 201 202 | 301 302"
 
 type Desk { app: App, session: ui.Session }
@@ -79,4 +80,19 @@ test "f goes from fault to fault, and each is explained" {
   expect desk.press("f").contains("! 302 takes R1 12.8 km past its inspection limit")
   expect desk.press("f").contains("! 102 leaves from CSMT, but R2 is at TNA")
   expect desk.press("f") == screen
+}
+
+test "a trip is removed, and that's undone and redone" {
+  var desk = Desk.new(all_covered)
+  screen = desk.press(delete)
+  expect screen.contains("│ 102! ·") and screen.contains("101 is now uncovered.")
+  expect not desk.press(down).contains("is now uncovered")
+  expect desk.press("z").contains("│ 101 102 ·") and desk.app.cursor.train == 0
+  expect desk.press("z").contains("There's nothing to undo.")
+  expect desk.press("Z").contains("1 uncovered")
+}
+
+test "Backspace at the end of a row removes its last trip" {
+  var desk = Desk.new(all_covered)
+  expect desk.press("{end}\x7f").contains("│ 101 · │")
 }
