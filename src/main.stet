@@ -9,7 +9,7 @@ import terminal
 import extra/term_ui as ui
 import ./app { App }
 import ./storage
-import ./view
+import ./view { Screen }
 
 // Chains timetabled trips onto trains. FOLDER holds stations.csv, trains.csv, trips.csv and
 // tomorrow.csv.
@@ -21,9 +21,9 @@ Options is cli.Cli { folder as "FOLDER" }
 const time_to_stop = 5s
 
 // Takes over the terminal, runs the view until it ends, and then puts the terminal back.
-fn run_on_screen(edit app: App) -> ui.Ending {
+fn run_on_screen(edit state: Screen) -> ui.Ending {
   (ending, received) = terminal.full_screen(time_to_stop, screen => with ScreenIo = screen.io() {
-    ui.run(edit app, (edit draft, edit provider) => with ui.View = edit provider {
+    ui.run(edit state, (edit draft, edit provider) => with ui.View = edit provider {
       view.show(edit draft)
     })
   })
@@ -38,8 +38,8 @@ fn report(message: Str) -> u8 { io.report(1, "links: {system.unquoted_line(messa
 fn main() -> u8 {
   options = cli.read<Options>("links") catch e { return cli.report(e) }
   plan = storage.load(options.folder.path()) catch e { return report("{e}") }
-  var app = App.new(plan)
-  ending = run_on_screen(edit app) catch e { return report("can't use the terminal: {e}") }
+  var state = Screen { app: App.new(plan) }
+  ending = run_on_screen(edit state) catch e { return report("can't use the terminal: {e}") }
 
   match ending {
     :quit => 0

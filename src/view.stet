@@ -2,23 +2,47 @@
 import extra/term_ui as ui
 import ./app { App }
 import ./details_view
+import ./entry_dialog { Entry }
 import ./grid_view
 import ./styles
 
+pub type Dialog = entry(Entry)
+
+pub data Screen { app: App, dialog: Dialog? = none }
+
 // This runs again after every key or timer, so it changes the state only inside a handler.
-pub fn show(edit app: App) {
+pub fn show(edit screen: Screen) {
   ui.intercept_keys(_ => {
-    app.notice.clear()  // A notice lasts until the next key.
+    screen.app.notice.clear()  // A notice lasts until the next key.
     false
   })
 
-  summary(app)
-  grid_view.show(edit app)
-  details_view.show(app)
-  status_line(app)
-  if ui.is_pressed(:char('z')) { app.undo() }
-  if ui.is_pressed(:char('Z')) { app.redo() }
+  summary(screen.app)
+  workings(edit screen)
+  status_line(screen.app)
+  if ui.is_pressed(:char('z')) { screen.app.undo() }
+  if ui.is_pressed(:char('Z')) { screen.app.redo() }
   if ui.is_pressed(:char('q')) { ui.quit() }
+  show_dialog(edit screen)
+}
+
+fn workings(edit screen: Screen) {
+  grid_view.show(edit screen.app)
+  details_view.show(screen.app)
+
+  if ui.is_pressed(:enter) { screen.dialog = :entry(Entry.new(screen.app, "")) }
+  for digit in "0123456789".chars {
+    if ui.is_pressed(:char(digit)) { screen.dialog = :entry(Entry.new(screen.app, "{digit}")) }
+  }
+}
+
+fn show_dialog(edit screen: Screen) {
+  edit dialog = screen.dialog else return
+  is_done = match edit dialog {
+    :entry(entry) => entry.show(edit screen.app)
+  }
+
+  if is_done { screen.dialog = none }
 }
 
 fn summary(app: App) {
@@ -38,5 +62,5 @@ fn tally(text: Str, count: Size) {
 
 fn status_line(app: App) {
   if not app.notice.is_empty() { return ui.label(app.notice, style: styles.warning) }
-  ui.label("Del remove  z undo  q quit", style: styles.muted)
+  ui.label("0-9/Enter add  Del remove  z undo  q quit", style: styles.muted)
 }

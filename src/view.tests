@@ -1,32 +1,5 @@
-// A Session runs the view with no terminal.
-import extra/tui { Frame }
+import ./desk as desks { Desk, all_covered, delete, down, end, left, right, up }
 import ./plan
-import ./small_day
-
-const up = "\x1b[A"
-const down = "\x1b[B"
-const right = "\x1b[C"
-const left = "\x1b[D"
-const end = "\x1b[F"
-const delete = "\x1b[3~"
-const all_covered = "101 102 | 201 202 | 301 302"
-
-type Desk { app: App, session: ui.Session }
-
-fn Desk.new(rows: Str, size: (Int, Int) = (80, 24)) -> Desk {
-  Desk { app: App.new(small_day.plan(rows)), session: ui.Session.new(size) }
-}
-
-fn Desk.frame(edit self, keys: Str) -> Frame {
-  Desk { app, session } = edit self
-  session.send_keys(keys, uses_alt: false)
-  session.render((edit provider) => with ui.View = edit provider { show(edit app) })
-}
-
-// Returns the text on the screen after these keys, with each run of spaces as one.
-fn Desk.press(edit self, keys: Str) -> Text {
-  @frame(keys).text().lines().map(line => line.words().list().join(" ")).join("\n")
-}
 
 test "each row shows a train's trips and its night" {
   var desk = Desk.new(all_covered)
@@ -50,9 +23,9 @@ test "the cursor stays inside the grid" {
   var desk = Desk.new("101 102 | 201 |")
   expect ui.highlighted_text(desk.frame("{up}{left}{right}")).contains("102")
   _ = desk.press("{end}{right}{down}")
-  expect desk.app.cursor == plan.Cell { train: 1, column: 1 }
+  expect desk.screen.app.cursor == plan.Cell { train: 1, column: 1 }
   _ = desk.press("{down}{down}")
-  expect desk.app.cursor == plan.Cell { train: 2, column: 0 }
+  expect desk.screen.app.cursor == plan.Cell { train: 2, column: 0 }
 }
 
 test "a long row scrolls, and an edge shows a fault that's out of sight" {
@@ -87,7 +60,7 @@ test "a trip is removed, and that's undone and redone" {
   screen = desk.press(delete)
   expect screen.contains("│ 102! ·") and screen.contains("101 is now uncovered.")
   expect not desk.press(down).contains("is now uncovered")
-  expect desk.press("z").contains("│ 101 102 ·") and desk.app.cursor.train == 0
+  expect desk.press("z").contains("│ 101 102 ·") and desk.screen.app.cursor.train == 0
   expect desk.press("z").contains("There's nothing to undo.")
   expect desk.press("Z").contains("1 uncovered")
 }

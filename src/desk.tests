@@ -1,0 +1,33 @@
+// Runs the view on the small day, with no terminal.
+import extra/term_ui as ui
+import extra/tui { Frame }
+import ./app { App }
+import ./small_day
+import ./view { Screen }
+
+pub const up = "\x1b[A"
+pub const down = "\x1b[B"
+pub const right = "\x1b[C"
+pub const left = "\x1b[D"
+pub const end = "\x1b[F"
+pub const delete = "\x1b[3~"
+pub const all_covered = "101 102 | 201 202 | 301 302"
+
+pub data Desk { screen: Screen, session: ui.Session }
+
+pub fn Desk.new(rows: Str, size: (Int, Int) = (80, 24)) -> Desk {
+  Desk { screen: Screen { app: App.new(small_day.plan(rows)) }, session: ui.Session.new(size) }
+}
+
+pub fn Desk.frame(edit self, keys: Str) -> Frame {
+  Desk { screen, session } = edit self
+  session.send_keys(keys, uses_alt: false)
+  session.render((edit provider) => with ui.View = edit provider { view.show(edit screen) })
+}
+
+// Returns the text on the screen after these keys, with each run of spaces as one.
+pub fn Desk.press(edit self, keys: Str) -> Text {
+  @frame(keys).text().lines().map(line => line.words().list().join(" ")).join("\n")
+}
+
+pub fn Desk.rows(self) -> Text { small_day.rows_text(@screen.app.review.plan) }

@@ -1,0 +1,53 @@
+import ./desk as desks { Desk, all_covered, down, end, right, up }
+
+test "trip numbers are typed across a row" {
+  var desk = Desk.new("")
+  _ = desk.press("101\r102\r{down}201\r")
+  expect desk.rows() == "101 102 | 201 | "
+}
+
+test "a number with a digit missing adds nothing" {
+  var desk = Desk.new("")
+  expect desk.press("30\r").contains("There's no trip 30.")
+  expect desk.rows() == " |  | "
+  _ = desk.press("{down}{down}\r")
+  expect desk.rows() == "302 |  | "
+}
+
+test "Esc cancels, and a letter that's typed in the box isn't a command" {
+  var desk = Desk.new("")
+  _ = desk.press("101qz\x1b")
+  expect desk.rows() == " |  | " and desk.screen.dialog is none and not desk.session.has_quit()
+}
+
+test "Enter lists the uncovered trips that fit at the cursor" {
+  var desk = Desk.new("101 | |")
+  screen = desk.press("{end}\r")
+  expect screen.contains("102 CSMT 06:40") and screen.contains("202 CSMT 06:45")
+  expect not screen.contains("302 CSMT") and not screen.contains("201 TNA")
+  _ = desk.press("{up}{down}{down}\r")
+  expect desk.rows() == "101 202 |  | "
+}
+
+test "a trip isn't suggested if the train wouldn't be back for its next one" {
+  var desk = Desk.new("101 102 | |")
+  expect desk.press("{right}\r").contains("No uncovered trip fits here.")
+  _ = desk.press("\r")
+  expect desk.rows() == "101 102 |  | " and desk.screen.dialog is none
+}
+
+test "a trip that another train has is moved only after asking" {
+  var desk = Desk.new(all_covered)
+  expect desk.press("202").contains("on R2")
+  expect desk.press("\r").contains("R2 has it. Give it to R1?")
+  _ = desk.press("n")
+  expect desk.rows() == all_covered
+  _ = desk.press("202\ry")
+  expect desk.rows() == "101 102 202 | 201 | 301 302"
+}
+
+test "a trip that's in the row already is pointed out" {
+  var desk = Desk.new(all_covered)
+  expect desk.press("102\r").contains("102 is already in this row.")
+  expect desk.rows() == all_covered and desk.screen.app.cursor.column == 1
+}
