@@ -8,6 +8,7 @@ type Version { plan: Frozen<Plan>, cursor: Cell }
 pub type App {
   pub readonly review: Frozen<Review>,
   pub readonly cursor: Cell,
+  pub readonly changes: Size = 0,  // counts undos too
   pub notice: Text = "",
   past: List<Version> = [],
   future: List<Version> = [],
@@ -75,5 +76,6 @@ fn App.change_to(edit self, take plan: Plan) {
 
 fn App.show(edit self, take plan: Plan, cursor: Cell) {
   @review = Frozen.of(Review.new(plan))
+  @changes += 1
   @move_to(cursor.train, cursor.column)
 }

@@ -8,23 +8,58 @@ import system
 import terminal
 import extra/term_ui as ui
 import ./app { App }
+import ./links_file
 import ./storage
 import ./view { Screen }
 
 // Chains timetabled trips onto trains. FOLDER holds stations.csv, trains.csv, trips.csv and
-// tomorrow.csv.
+// tomorrow.csv. Each change is saved there in links.csv.
 data Options { folder: cli.File }
 
 Options is cli.Cli { folder as "FOLDER" }
 
 // How long the program has to finish after a signal such as SIGTERM.
 const time_to_stop = 5s
+const save_retry_interval = 2s
+
+// `changes_tried` is the app's count of changes at the last attempt to save.
+type State { screen: Screen, changes_tried: Size = 0 }
+
+fn State.has_new_changes(self) -> Bool { @screen.app.changes != @changes_tried }
+
+fn State.save(edit self, folder: Path) {
+  @changes_tried = @screen.app.changes
+  @screen.save_error = none
+  storage.save(folder, @screen.app.review.plan) catch e { @screen.save_error = "{e}" }
+}
+
+fn State.export(edit self, folder: Path) {
+  edit app = @screen.app
+  storage.save_exports(folder, app.review.plan) catch e {
+    app.notice = "The export failed: {e}"
+    return
+  }
+
+  uncovered = app.review.uncovered.size.with_noun("uncovered trip", "uncovered trips")
+  faults = app.review.faulty_cells().size.with_noun("fault", "faults")
+  app.notice = "Wrote workings.csv and stabling.csv, with {uncovered} and {faults}."
+}
+
+// A change is saved in the pass that makes it, so no frame shows it before it's on the disk.
+fn State.show(edit self, folder: Path) {
+  view.show(edit @screen)
+  is_retry_due = @screen.save_error is not none and ui.every("retry", save_retry_interval)
+  if @has_new_changes() or is_retry_due { @save(folder) }
+  if replace(edit @screen.wants_export, false) { @export(folder) }
+}
 
 // Takes over the terminal, runs the view until it ends, and then puts the terminal back.
-fn run_on_screen(edit state: Screen) -> ui.Ending {
+fn run_on_screen(edit state: State, folder: Path) -> ui.Ending {
+  // With the mouse off, the terminal can select text as usual.
+  options = ui.Options { uses_mouse: false, uses_alt: false }
   (ending, received) = terminal.full_screen(time_to_stop, screen => with ScreenIo = screen.io() {
-    ui.run(edit state, (edit draft, edit provider) => with ui.View = edit provider {
-      view.show(edit draft)
+    ui.run(edit state, options, (edit draft, edit provider) => with ui.View = edit provider {
+      draft.show(folder)
     })
   })
 
@@ -35,14 +70,24 @@ fn run_on_screen(edit state: Screen) -> ui.Ending {
 
 fn report(message: Str) -> u8 { io.report(1, "links: {system.unquoted_line(message)}") }
 
-fn main() -> u8 {
+pub fn main() -> u8 {
   options = cli.read<Options>("links") catch e { return cli.report(e) }
-  plan = storage.load(options.folder.path()) catch e { return report("{e}") }
-  var state = Screen { app: App.new(plan) }
-  ending = run_on_screen(edit state) catch e { return report("can't use the terminal: {e}") }
-
-  match ending {
+  folder = options.folder.path()
+  _lock = storage.lock(folder) catch e { return report("{e}") }
+  plan = storage.load(folder) catch e { return report("{e}") }
+  var state = State { screen: Screen { app: App.new(plan) } }
+  exit_code: u8 = match run_on_screen(edit state, folder) {
     :quit => 0
     :interrupted => 130  // as a shell reports Ctrl-C
+  } catch e {
+    report("can't use the terminal: {e}")
   }
+
+  if state.screen.save_error is not none { state.save(folder) }
+  if state.screen.save_error is some(reason) {
+    Console.print(links_file.text(state.screen.app.review.plan).trim_end())
+    return report("can't save {links_file.name}, so it's printed above: {reason}")
+  }
+
+  exit_code
 }

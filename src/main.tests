@@ -56,3 +56,18 @@ test "a missing file is reported" {
   _ = Fs.files.swap_remove("day/tomorrow.csv")
   expect main() == 1 and Log.lines[0].contains("tomorrow.csv")
 }
+
+test "links that don't fit the timetable are reported, and left as they are" {
+  run_as_written()
+  Fs.files["day/links.csv"] = copy "train,trip\nR1,999\n".bytes
+  expect main() == 1 and Log.lines[0].contains("links.csv, line 2")
+  expect Fs.files["day/links.csv"] == "train,trip\nR1,999\n"
+}
+
+test "work that can't be saved is printed at the end" {
+  run_as_written()
+  Fs.free_bytes = 0
+  Stdin.after(1s, "101\r")
+  Stdin.after(2s, "q")
+  expect main() == 1 and Stdout.out.contains("train,trip\nR1,101\n")
+}

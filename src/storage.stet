@@ -1,8 +1,20 @@
 // The day's folder. This is the only module that touches files.
 import io
+import ./export
 import ./links_file
 import ./plan { Plan }
 import ./timetable_files { Files }
+
+pub data InUse {}
+
+pub InUse is Shown {
+  fn text(self) -> Text { "another copy of this program has that folder open" }
+}
+
+// Two copies would each save over the other's work, so only one may have the folder.
+pub fn lock(folder: Path) -> io.Lock {
+  io.lock("{folder}/", 0s) catch io.Error { reason: :busy, .. } { fail InUse {} }
+}
 
 pub fn load(folder: Path) -> Plan {
   day = timetable_files.parse(Files {
@@ -17,4 +29,13 @@ pub fn load(folder: Path) -> Plan {
   }
 
   links_file.parse(day, links)
+}
+
+pub fn save(folder: Path, plan: Plan) {
+  io.save("{folder}/{links_file.name}", links_file.text(plan))
+}
+
+pub fn save_exports(folder: Path, plan: Plan) {
+  io.save("{folder}/workings.csv", export.workings(plan))
+  io.save("{folder}/stabling.csv", export.stabling(plan))
 }

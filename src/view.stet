@@ -8,7 +8,13 @@ import ./styles
 
 pub type Dialog = entry(Entry)
 
-pub data Screen { app: App, dialog: Dialog? = none }
+pub data Screen {
+  app: App,
+  dialog: Dialog? = none,
+  // The view has no files. Main does the saving and exporting, and these are how they talk.
+  wants_export: Bool = false,
+  save_error: Text? = none,
+}
 
 // This runs again after every key or timer, so it changes the state only inside a handler.
 pub fn show(edit screen: Screen) {
@@ -18,10 +24,12 @@ pub fn show(edit screen: Screen) {
   })
 
   summary(screen.app)
+  if screen.save_error is some(reason) { ui.label("NOT SAVED: {reason}", style: styles.bad) }
   workings(edit screen)
   status_line(screen.app)
   if ui.is_pressed(:char('z')) { screen.app.undo() }
   if ui.is_pressed(:char('Z')) { screen.app.redo() }
+  if ui.is_pressed(:char('e')) { screen.wants_export = true }
   if ui.is_pressed(:char('q')) { ui.quit() }
   show_dialog(edit screen)
 }
@@ -62,5 +70,5 @@ fn tally(text: Str, count: Size) {
 
 fn status_line(app: App) {
   if not app.notice.is_empty() { return ui.label(app.notice, style: styles.warning) }
-  ui.label("0-9/Enter add  Del remove  z undo  q quit", style: styles.muted)
+  ui.label("0-9/Enter add  Del remove  z undo  e export  q quit", style: styles.muted)
 }

@@ -1,0 +1,79 @@
+// These tests run the real main on a simulated machine, to see what reaches the disk.
+import extra/tui
+import server/scenarios {
+  HostProcess, becomes_true, power_loss, read_file, set_disk_fault, start_command, write_file,
+}
+import ./main
+import ./small_day
+
+fn screen(app: HostProcess) -> Text {
+  var pane = tui.Pane.new(80, 24, 0)
+  _ = pane.push(app.terminal_output().bytes)
+  pane.frame(0).text()
+}
+
+// Types the keys, and waits for the screen to show the text.
+fn press(app: HostProcess, keys: Str, expected: Str) {
+  app.type_text(keys)
+  expect becomes_true(1s, () => screen(app).contains(expected))
+}
+
+fn write_day() {
+  for (name, text) in small_day.named_files() { write_file("day/{name}", text) }
+}
+
+fn open(expected: Str) -> HostProcess {
+  app = start_command("day", has_terminal: true)
+  press(app, "", expected)
+  app
+}
+
+test "a change that has been shown survives a power cut" with scenarios {
+  scenarios.run(main.main, autostart: false, () => {
+    write_day()
+    app = open("6 uncovered")
+    press(app, "101\r102\r202\r", "3 uncovered")
+    press(app, "z", "4 uncovered")
+    power_loss()
+    scenarios.main_host().start()
+    expect read_file("day/links.csv") == "train,trip\nR1,101\nR1,102\n"
+    _ = open("4 uncovered")
+  })
+}
+
+test "a second copy is kept out until the first has quit" with scenarios {
+  scenarios.run(main.main, autostart: false, () => {
+    write_day()
+    first = open("6 uncovered")
+    second = start_command("day", has_terminal: true)
+    second.type_text("301\r")
+    press(first, "101\r", "5 uncovered")
+    expect second.wait_for_exit(1s) == 1 and screen(second).contains("another copy")
+    first.type_text("q")
+    expect first.wait_for_exit(1s) == 0 and read_file("day/links.csv") == "train,trip\nR1,101\n"
+    _ = open("5 uncovered")
+  })
+}
+
+test "a failed save is shown until a later one works" with scenarios {
+  scenarios.run(main.main, autostart: false, () => {
+    write_day()
+    app = open("6 uncovered")
+    set_disk_fault(:full)
+    press(app, "101\r", "5 uncovered")
+    expect screen(app).contains("NOT SAVED")
+    press(app, "e", "The export failed")
+    set_disk_fault(:ok)
+    expect becomes_true(3s, () => not screen(app).contains("NOT SAVED"))
+    expect read_file("day/links.csv") == "train,trip\nR1,101\n"
+  })
+}
+
+test "e exports the workings and the stabling" with scenarios {
+  scenarios.run(main.main, autostart: false, () => {
+    write_day()
+    press(open("6 uncovered"), "101\re", "with 5 uncovered trips and 0 faults.")
+    expect read_file("day/workings.csv") == export.workings(small_day.plan("101"))
+    expect read_file("day/stabling.csv") == export.stabling(small_day.plan("101"))
+  })
+}
