@@ -1,4 +1,5 @@
 // The state of the interface, and what the user can do to it. There are no ports here.
+import ./exchange { Meetings }
 import ./plan { Cell, Plan }
 import ./review { Review }
 
@@ -8,14 +9,16 @@ type Version { plan: Frozen<Plan>, cursor: Cell }
 pub type App {
   pub readonly review: Frozen<Review>,
   pub readonly cursor: Cell,
-  pub readonly changes: Size = 0,  // counts undos too
+  pub readonly meetings: Meetings,  // at the cursor
+  pub readonly changes: Size = 0,   // counts undos too
   pub notice: Text = "",
   past: List<Version> = [],
   future: List<Version> = [],
 }
 
 pub fn App.new(take plan: Plan) -> App {
-  App { review: Frozen.of(Review.new(plan)), cursor: Cell { train: 0, column: 0 } }
+  cursor = Cell { train: 0, column: 0 }
+  App { meetings: exchange.meetings(plan, cursor), review: Frozen.of(Review.new(plan)), cursor }
 }
 
 // Moves the cursor to this cell, or as near to it as the grid goes.
@@ -23,6 +26,7 @@ pub fn App.move_to(edit self, train: Int, column: Int) {
   rows = @review.plan.rows
   nearest = train.clamp(0, rows.size - 1)
   @cursor = Cell { train: nearest, column: column.clamp(0, rows[nearest].size) }
+  @meetings = exchange.meetings(@review.plan, @cursor)
 }
 
 pub fn App.move_by(edit self, trains: Int, columns: Int) {
@@ -33,7 +37,8 @@ pub fn App.move_by(edit self, trains: Int, columns: Int) {
 pub fn App.next_fault(edit self) {
   cells = @review.faulty_cells()
   later = cells.first_where(cell => (cell.train, cell.column) > (@cursor.train, @cursor.column))
-  @cursor = later else cells.first() else return
+  next = later else cells.first() else return
+  @move_to(next.train, next.column)
 }
 
 // Gives the trip to the cursor's train. The cursor moves on, or stays on the trip to show a fault.
@@ -53,6 +58,14 @@ pub fn App.remove_trip(edit self) {
   var plan = @review.plan
   plan.unassign(trip)
   @notice = "{plan.day.trips[trip].number} is now uncovered."
+  @change_to(plan)
+}
+
+pub fn App.exchange(edit self, own: Cell, other: Cell) {
+  plan = exchange.make(@review.plan, own, other) else panic("only an offer is taken")
+  names = "{plan.day.trains[own.train].name} and {plan.day.trains[other.train].name}"
+  @notice = "{names} have exchanged the rest of their days. z undoes it."
+  @move_to(own.train, own.column)
   @change_to(plan)
 }
 

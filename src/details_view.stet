@@ -6,8 +6,9 @@ import ./styles
 import ./timetable { Train, Trip, clock, km_text }
 import ./wording
 
-// Room is kept for this many faults, so that the grid doesn't jump as the cursor moves.
-const fault_lines = 2
+// Room is kept for this many lines of faults and exchanges, so that the grid doesn't jump as the
+// cursor moves.
+const note_lines = 2
 
 pub fn show(app: App) {
   (review, cell) = (app.review, app.cursor)
@@ -28,7 +29,12 @@ pub fn show(app: App) {
       ui.label("! {wording.fault(train, trips[cell.column], fault)}", style: styles.bad)
     }
 
-    for _ in faults.size..fault_lines { ui.label(" ") }
+    if not app.meetings.offers.is_empty() {
+      names = app.meetings.offers.map(other => copy review.plan.day.trains[other.train].name)
+      ui.label("⇄ Can exchange here with {names.join(", ")}", style: styles.good)
+    }
+
+    for _ in faults.size + Int(not app.meetings.offers.is_empty())..note_lines { ui.label(" ") }
   })
 }
 

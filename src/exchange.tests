@@ -6,7 +6,8 @@ fn at(train: Size, column: Size) -> Cell { Cell { train, column } }
 test "R1 can exchange with R2 at CSMT, but R3 is the wrong length" {
   found = meetings(small_day.plan("101 102 | 201 202 | 301 302"), at(0, 1))
   expect found.offers == [at(1, 1)]
-  expect found.refused == [(at(2, 1), Obstacle { train: "R1", trip: "302", fault: :wrong_length })]
+  (train, trip) = (small_day.day().trains[0], small_day.day().trips[5])
+  expect found.refused == [(at(2, 1), Obstacle { train, trip, fault: :wrong_length })]
 }
 
 test "an exchange swaps the rest of the two rows" {

@@ -121,6 +121,10 @@ fn draw_trips(edit frame: Frame, line: Int, app: App, at: Size, layout: Layout) 
 }
 
 fn draw_cell(edit frame: Frame, line: Int, app: App, cell: Cell, layout: Layout) {
+  if app.meetings.offers.has(cell) {
+    frame.put(layout.left_of(cell.column), line, "⇄", styles.good)
+  }
+
   plan = app.review.plan
   (text, style): (Text, Style) = match plan.rows[cell.train].get(cell.column) {
     none => ("·".pad_end(layout.cell_width - 2), styles.muted)

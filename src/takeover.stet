@@ -6,7 +6,7 @@ import ./timetable { Train, Trip }
 pub data Side { train: read Train, worked: [Trip], rest: [Trip] }
 
 // Why a train can't take over: the fault that this trip would have.
-pub data Obstacle { train: Text, trip: Text, fault: Fault }
+pub data Obstacle { train: Train, trip: Trip, fault: Fault }
 
 pub type Refusal = apart | nothing_to_swap | unsuited(Obstacle)
 
@@ -51,16 +51,16 @@ fn obstacle(train: Train, worked: [Trip], rest: [Trip]) -> Obstacle? {
 
   first = rest.first() else return none
   if checks.faults(train, worked, first).first() is some(fault) {
-    return Obstacle { train: train.name, trip: first.number, fault }
+    return Obstacle { train, trip: first, fault }
   }
 
   if rest.first_where(trip => not checks.length_suits(train, trip)) is some(trip) {
-    return Obstacle { train: train.name, trip: trip.number, fault: :wrong_length }
+    return Obstacle { train, trip, fault: :wrong_length }
   }
 
   excess = checks.km_after(train, worked) + checks.total_km(rest) - train.limit_km
   if excess <= 0 { return none }
-  Obstacle { train: train.name, trip: rest[rest.size - 1].number, fault: :over_limit(excess) }
+  Obstacle { train, trip: rest[rest.size - 1], fault: :over_limit(excess) }
 }
 
 // A trip that was sound with the train that gives it up is sound with the one that takes it over.

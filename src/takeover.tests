@@ -11,8 +11,9 @@ fn refusal_after(change: fn(edit Train, edit List<Trip>, edit List<Trip>)) -> Re
   )
 }
 
-fn unsuited(train: Str, trip: Str, fault: Fault) -> Refusal {
-  :unsuited(Obstacle { train, trip, fault })
+fn reason(refused: Refusal?) -> (Text, Text, Fault)? {
+  some(:unsuited(found)) = refused else return none
+  (found.train.name, found.trip.number, found.fault)
 }
 
 test "two trains that stand at one station can exchange" {
@@ -26,21 +27,21 @@ test "they can't if they're at different stations, or one has gone before the ot
 
 test "each needs time to turn for the other's trip" {
   expect refusal_after((_, _, second) => second[0] = Trip { ..second[0], arrives: 395 }) is none
-  expect refusal_after((_, _, second) => second[0] = Trip { ..second[0], arrives: 396 })
-    == unsuited("R2", "102", :no_time_to_turn(4))
+  expect reason(refusal_after((_, _, second) => second[0] = Trip { ..second[0], arrives: 396 }))
+    == ("R2", "102", :no_time_to_turn(4))
 }
 
 test "the length has to suit every new trip, and not just the next" {
-  expect refusal_after((_, _, second) => {
+  expect reason(refusal_after((_, _, second) => {
     second.push(Trip { ..second[1], number: "203", min_cars: 15 })
-  }) == unsuited("R1", "203", :wrong_length)
+  })) == ("R1", "203", :wrong_length)
 }
 
 test "the whole of the new day has to fit within the inspection limit" {
-  expect refusal_after((train, _, second) => {
+  expect reason(refusal_after((train, _, second) => {
     train.limit_km = 1059.5
     second.push(Trip { ..second[1], number: "203" })
-  }) == unsuited("R1", "203", :over_limit(0.1))
+  })) == ("R1", "203", :over_limit(0.1))
 }
 
 test "a train that has finished can take over, unless both have" {

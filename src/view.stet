@@ -3,10 +3,11 @@ import extra/term_ui as ui
 import ./app { App }
 import ./details_view
 import ./entry_dialog { Entry }
+import ./exchange_dialog { Chooser }
 import ./grid_view
 import ./styles
 
-pub type Dialog = entry(Entry)
+pub type Dialog = entry(Entry) | exchange(Chooser)
 
 pub data Screen {
   app: App,
@@ -38,6 +39,8 @@ fn workings(edit screen: Screen) {
   grid_view.show(edit screen.app)
   details_view.show(screen.app)
 
+  if ui.is_pressed(:char('x')) { screen.dialog = :exchange(Chooser.at_cursor(screen.app)) }
+  if ui.is_pressed(:char('X')) { screen.dialog = :exchange(Chooser.along_row(screen.app)) }
   if ui.is_pressed(:enter) { screen.dialog = :entry(Entry.new(screen.app, "")) }
   for digit in "0123456789".chars {
     if ui.is_pressed(:char(digit)) { screen.dialog = :entry(Entry.new(screen.app, "{digit}")) }
@@ -48,6 +51,7 @@ fn show_dialog(edit screen: Screen) {
   edit dialog = screen.dialog else return
   is_done = match edit dialog {
     :entry(entry) => entry.show(edit screen.app)
+    :exchange(chooser) => chooser.show(edit screen.app)
   }
 
   if is_done { screen.dialog = none }
@@ -70,5 +74,5 @@ fn tally(text: Str, count: Size) {
 
 fn status_line(app: App) {
   if not app.notice.is_empty() { return ui.label(app.notice, style: styles.warning) }
-  ui.label("0-9/Enter add  Del remove  z undo  e export  q quit", style: styles.muted)
+  ui.label("0-9/Enter add  Del remove  x/X exchange  z undo  e export  q quit", style: styles.muted)
 }

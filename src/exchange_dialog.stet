@@ -1,0 +1,148 @@
+// Choosing an exchange, with a preview of what it would do to the night.
+import extra/term_ui as ui
+import ./app { App }
+import ./checks
+import ./exchange
+import ./night { Night, Problem }
+import ./plan { Cell, Plan }
+import ./styles
+import ./timetable { clock }
+import ./wording
+
+const shown_offers = 5
+const shown_changes = 4
+const shown_refusals = 3
+
+type Offer { own: Cell, other: Cell, problems_after: Size }
+
+// The night as it would be after the selected offer.
+type Preview { night: Night, problems: List<Problem> }
+
+pub type Chooser {
+  title: Text,
+  offers: List<Offer>,
+  refusals: List<Text>,
+  selected: Size = 0,
+  preview: Frozen<Preview>? = none,
+}
+
+// The exchanges at the stop before the cursor's trip.
+pub fn Chooser.at_cursor(app: App) -> Chooser {
+  plan = app.review.plan
+  train = plan.day.trains[app.cursor.train]
+  station = copy checks.station_after(train, plan.trips_of(app.cursor.train)[..app.cursor.column])
+  refusals = app.meetings.refused.map(((other, obstacle)) => {
+    reason = wording.fault(obstacle.train, obstacle.trip, obstacle.fault)
+    "Not with {plan.day.trains[other.train].name}: {reason}"
+  })
+
+  Chooser.new(plan, "Exchange {train.name} at {station}", [app.cursor], refusals)
+}
+
+// The exchanges at all of the train's stops.
+pub fn Chooser.along_row(app: App) -> Chooser {
+  (plan, train) = (app.review.plan, app.cursor.train)
+  cells = List.filled_by(plan.rows[train].size + 1, column => Cell { train, column })
+  Chooser.new(plan, "Exchange {plan.day.trains[train].name} at any stop", cells, [])
+}
+
+fn Chooser.new(plan: Plan, title: Str, cells: [Cell], take refusals: List<Text>) -> Chooser {
+  var offers = List<Offer>()
+  for own in cells {
+    for other in exchange.meetings(plan, own).offers {
+      offers.push(Offer { own, other, problems_after: preview(plan, own, other).problems.size })
+    }
+  }
+
+  offers.sort_by(offer => offer.problems_after)
+  var chooser = Chooser { title, offers, refusals }
+  if not chooser.offers.is_empty() { chooser.select(plan, 0) }
+  chooser
+}
+
+fn preview(plan: Plan, own: Cell, other: Cell) -> Preview {
+  night = Night.new(exchange.make(plan, own, other) else panic("it was offered"))
+  Preview { problems: night.problems(plan.day.value), night }
+}
+
+fn Chooser.select(edit self, plan: Plan, at: Size) {
+  @selected = at
+  @preview = Frozen.of(preview(plan, @offers[at].own, @offers[at].other))
+}
+
+// Returns whether the dialog is finished.
+pub fn Chooser.show(edit self, edit app: App) -> Bool {
+  var is_done = false
+  ui.dialog("exchange", copy @title, width: :fixed(80), () => {
+    if @offers.is_empty() { ui.label("No train can exchange with it.") } else { @show_offers(app) }
+    if not @refusals.is_empty() {
+      ui.separator()
+      ui.column(height: :at_most(shown_refusals), () => {
+        for refusal in @refusals { ui.label(refusal, style: styles.muted) }
+      })
+    }
+
+    ui.label(
+      if @offers.is_empty() { "Esc close" } else { "Enter exchange  ↑↓ pick  Esc cancel" },
+      style: styles.muted,
+    )
+    if ui.is_pressed(:escape) { is_done = true }
+    if ui.is_pressed(:enter) {
+      if @offers.get(@selected) is some(offer) { app.exchange(offer.own, offer.other) }
+      is_done = true
+    }
+  })
+
+  is_done
+}
+
+fn Chooser.show_offers(edit self, app: App) {
+  height: ui.Length = :fixed(min(@offers.size, shown_offers))
+  selected = ui.list("offers", @offers.size, @selected, height: height, at => {
+    ui.label(describe(app, @offers[at]))
+  })
+
+  if selected != @selected { @select(app.review.plan, selected) }
+  ui.separator()
+  if @preview is some(after) { show_preview(app, @offers[@selected], after.value) }
+}
+
+fn describe(app: App, offer: Offer) -> Text {
+  plan = app.review.plan
+  (own, other) = (plan.trips_of(offer.own.train), plan.trips_of(offer.other.train))
+  station = checks.station_after(plan.day.trains[offer.own.train], own[..offer.own.column])
+  outcome = if other.get(offer.other.column) is some(next) {
+    "take its {next.number} at {clock(next.departs)}"
+  } else {
+    "hand over and stable"
+  }
+
+  "With {plan.day.trains[offer.other.train].name} at {station.pad_end(4)}  {outcome.pad_end(24)}"
+    + "  night problems {app.review.problems.size} → {offer.problems_after}"
+}
+
+fn show_preview(app: App, offer: Offer, after: Preview) {
+  (day, before) = (app.review.plan.day.value, app.review)
+  for train in [offer.own.train, offer.other.train] {
+    name = day.trains[train].name
+    ui.label("{name} now    {wording.night_of(day, before.night, train)}", style: styles.muted)
+    ui.label("{name} after  {wording.night_of(day, after.night, train)}")
+  }
+
+  // Problems are compared by their words, since those name the station too.
+  had = before.problems.map(problem => wording.problem(day, before.night, problem))
+  has = after.problems.map(problem => wording.problem(day, after.night, problem))
+  ui.column(height: :fixed(shown_changes), () => {
+    for problem in has.filter(text => not had.has(text)) {
+      ui.label("Causes: {problem}", style: styles.bad)
+    }
+
+    for problem in had.filter(text => not has.has(text)) {
+      ui.label("Solves: {problem}", style: styles.good)
+    }
+
+    if had == has {
+      ui.label("It solves no problem tonight, and causes none.", style: styles.muted)
+    }
+  })
+}

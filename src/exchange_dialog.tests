@@ -1,0 +1,46 @@
+import ./desk as desks { Desk, all_covered, down, end, right }
+
+test "the grid marks where the train at the cursor can exchange" {
+  var desk = Desk.new(all_covered)
+  expect not desk.press("").contains("⇄")
+  screen = desk.press(right)
+  expect screen.contains("│ 201 ⇄202") and screen.contains("│ 301 302")
+  expect screen.contains("Can exchange here with R2")
+}
+
+test "an exchange is previewed, made and undone" {
+  var desk = Desk.new(all_covered)
+  screen = desk.press("{right}x")
+  expect screen.contains("With R2 at CSMT take its 202 at 06:45 night problems 1 → 0")
+  expect screen.contains("R1 now TNA · 986.2 km · inspection missed · 201 at 05:30")
+  expect screen.contains("R1 after KYN · 1,006.4 km · inspection booked · 101 at 05:00")
+  expect screen.contains("R2 after TNA · 166 km · 201 at 05:30")
+  expect screen.contains("Solves: R1 is due, but can't be inspected at TNA")
+  expect screen.contains("Not with R3: 302 takes 15 cars, and R1 has 12")
+  expect desk.rows() == all_covered
+
+  expect desk.press("\r").contains("0 night problems")
+  expect desk.rows() == "101 202 | 201 102 | 301 302"
+  expect desk.press("x").contains("Causes: R1 is due, but can't be inspected at TNA")
+  _ = desk.press("\x1bz")
+  expect desk.rows() == all_covered
+}
+
+test "with nothing on offer, Enter changes nothing" {
+  var desk = Desk.new(all_covered)
+  expect desk.press("{end}x").contains("No train can exchange with it.")
+  _ = desk.press("\r")
+  expect desk.rows() == all_covered and desk.screen.dialog is none
+}
+
+test "X offers the whole row's exchanges with the best first, and the one that's picked is made" {
+  var desk = Desk.new("101 202 | 201 102 |")
+  screen = desk.press("X")
+  offers = screen.lines().filter(line => line.contains("With R"))
+  expect offers.size == 2
+  expect offers[0].contains("With R3 at KYN hand over and stable night problems 0 → 0")
+  expect offers[1].contains("night problems 0 → 1")
+  expect desk.press(down).contains("Causes: R1 is due")
+  _ = desk.press("\r")
+  expect desk.rows() == "101 102 | 201 202 | " and desk.screen.app.cursor.column == 1
+}
