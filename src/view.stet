@@ -5,12 +5,20 @@ import ./details_view
 import ./entry_dialog { Entry }
 import ./exchange_dialog { Chooser }
 import ./grid_view
+import ./night_view
 import ./styles
 
 pub type Dialog = entry(Entry) | exchange(Chooser)
 
+pub table Page | title: Str | keys: Str {
+  workings     | "Workings" | "0-9/Enter add  Del remove  x/X exchange  z undo"
+  night        | "Night"    | "↑↓ move  Enter show the train"
+}
+
 pub data Screen {
   app: App,
+  page: Page = :workings,
+  night_line: Size = 0,
   dialog: Dialog? = none,
   // The view has no files. Main does the saving and exporting, and these are how they talk.
   wants_export: Bool = false,
@@ -19,20 +27,38 @@ pub data Screen {
 
 // This runs again after every key or timer, so it changes the state only inside a handler.
 pub fn show(edit screen: Screen) {
-  ui.intercept_keys(_ => {
+  ui.intercept_keys(event => {
     screen.app.notice.clear()  // A notice lasts until the next key.
-    false
+    if screen.dialog is not none { return false }
+    match event {
+      :key(:tab, :plain) => screen.turn_page(1)
+      :key(:tab, :shift) => screen.turn_page(-1)
+      else => return false
+    }
+
+    true
   })
 
-  summary(screen.app)
+  top_line(screen)
   if screen.save_error is some(reason) { ui.label("NOT SAVED: {reason}", style: styles.bad) }
-  workings(edit screen)
-  status_line(screen.app)
+  match screen.page {
+    :workings => workings(edit screen)
+    :night => if night_view.show(screen.app.review.value, edit screen.night_line) is some(train) {
+      screen.app.move_to(train, screen.app.review.plan.rows[train].size)
+      screen.page = :workings
+    }
+  }
+
+  status_line(screen)
   if ui.is_pressed(:char('z')) { screen.app.undo() }
   if ui.is_pressed(:char('Z')) { screen.app.redo() }
   if ui.is_pressed(:char('e')) { screen.wants_export = true }
   if ui.is_pressed(:char('q')) { ui.quit() }
   show_dialog(edit screen)
+}
+
+fn Screen.turn_page(edit self, step: Int) {
+  @page = Page.all[(Int(@page) + step).floor_mod(Page.all.size)]
 }
 
 fn workings(edit screen: Screen) {
@@ -57,10 +83,18 @@ fn show_dialog(edit screen: Screen) {
   if is_done { screen.dialog = none }
 }
 
-fn summary(app: App) {
-  review = app.review
+fn top_line(screen: Screen) {
+  review = screen.app.review
   faults = review.faulty_cells().size
   ui.row(gap: 2, () => {
+    for page in Page.all {
+      if page == screen.page {
+        ui.label("[{page.title}]", style: styles.strong)
+      } else {
+        ui.label(" {page.title} ", style: styles.muted)
+      }
+    }
+
     ui.spacer()
     tally("{review.uncovered.size} uncovered", review.uncovered.size)
     tally(faults.with_noun("fault", "faults"), faults)
@@ -72,7 +106,7 @@ fn tally(text: Str, count: Size) {
   ui.label(text, style: if count == 0 { styles.good } else { styles.bad })
 }
 
-fn status_line(app: App) {
-  if not app.notice.is_empty() { return ui.label(app.notice, style: styles.warning) }
-  ui.label("0-9/Enter add  Del remove  x/X exchange  z undo  e export  q quit", style: styles.muted)
+fn status_line(screen: Screen) {
+  if not screen.app.notice.is_empty() { return ui.label(screen.app.notice, style: styles.warning) }
+  ui.label("{screen.page.keys}  Tab page  e export  q quit", style: styles.muted)
 }
