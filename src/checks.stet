@@ -83,3 +83,12 @@ pub fn row_faults(train: Train, trips: [Trip]) -> List<List<Fault>> {
 
   List.filled_by(trips.size, at => faults(train, trips[..at], trips[at]))
 }
+
+// Whether the train could work a trip at this place in its row, and be in time for its next one. It
+// may need another trip to get back to that one's station.
+pub fn fits(train: Train, trips: [Trip], column: Size, trip: Trip) -> Bool {
+  require column <= trips.size
+
+  is_late = trips.get(column) is some(next) and next.departs - trip.arrives < next.turnaround
+  not is_late and faults(train, trips[..column], trip).is_empty()
+}

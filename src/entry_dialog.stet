@@ -31,15 +31,11 @@ fn Entry.list_choices(edit self, app: App) {
   @error.clear()
 }
 
-// The trips that the train could work from this stop, and be back in time for its next one.
 fn fitting_trips(app: App) -> List<Size> {
   (plan, cell) = (app.review.plan, app.cursor)
   trips = plan.trips_of(cell.train)
   app.review.uncovered.filter(at => {
-    trip = plan.day.trips[at]
-    checks.faults(plan.day.trains[cell.train], trips[..cell.column], trip).is_empty()
-      and not (trips.get(cell.column) is some(next)
-        and next.departs - trip.arrives < next.turnaround)
+    checks.fits(plan.day.trains[cell.train], trips, cell.column, plan.day.trips[at])
   })
 }
 

@@ -7,18 +7,21 @@ import ./exchange_dialog { Chooser }
 import ./grid_view
 import ./night_view
 import ./styles
+import ./uncovered_view
 
 pub type Dialog = entry(Entry) | exchange(Chooser)
 
-pub table Page | title: Str | keys: Str {
-  workings     | "Workings" | "0-9/Enter add  Del remove  x/X exchange  z undo"
-  night        | "Night"    | "↑↓ move  Enter show the train"
+pub table Page | title: Str  | keys: Str {
+  workings     | "Workings"  | "0-9/Enter add  Del remove  x/X exchange  z undo"
+  night        | "Night"     | "↑↓ move  Enter show the train"
+  uncovered    | "Uncovered" | "↑↓ move  Enter show where it fits"
 }
 
 pub data Screen {
   app: App,
   page: Page = :workings,
   night_line: Size = 0,
+  uncovered_line: Size = 0,
   dialog: Dialog? = none,
   // The view has no files. Main does the saving and exporting, and these are how they talk.
   wants_export: Bool = false,
@@ -43,10 +46,8 @@ pub fn show(edit screen: Screen) {
   if screen.save_error is some(reason) { ui.label("NOT SAVED: {reason}", style: styles.bad) }
   match screen.page {
     :workings => workings(edit screen)
-    :night => if night_view.show(screen.app.review.value, edit screen.night_line) is some(train) {
-      screen.app.move_to(train, screen.app.review.plan.rows[train].size)
-      screen.page = :workings
-    }
+    :night => night(edit screen)
+    :uncovered => uncovered(edit screen)
   }
 
   status_line(screen)
@@ -71,6 +72,18 @@ fn workings(edit screen: Screen) {
   for digit in "0123456789".chars {
     if ui.is_pressed(:char(digit)) { screen.dialog = :entry(Entry.new(screen.app, "{digit}")) }
   }
+}
+
+fn night(edit screen: Screen) {
+  train = night_view.show(screen.app.review.value, edit screen.night_line) else return
+  screen.app.move_to(train, screen.app.review.plan.rows[train].size)
+  screen.page = :workings
+}
+
+fn uncovered(edit screen: Screen) {
+  cell = uncovered_view.show(screen.app.review.value, edit screen.uncovered_line) else return
+  screen.app.move_to(cell.train, cell.column)
+  screen.page = :workings
 }
 
 fn show_dialog(edit screen: Screen) {
