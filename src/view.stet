@@ -4,15 +4,17 @@ import ./app { App }
 import ./details_view
 import ./entry_dialog { Entry }
 import ./exchange_dialog { Chooser }
+import ./find_dialog { Finder }
 import ./grid_view
+import ./help_dialog
 import ./night_view
 import ./styles
 import ./uncovered_view
 
-pub type Dialog = entry(Entry) | exchange(Chooser)
+pub type Dialog = entry(Entry) | exchange(Chooser) | find(Finder) | help
 
 pub table Page | title: Str  | keys: Str {
-  workings     | "Workings"  | "0-9/Enter add  Del remove  x/X exchange  z undo"
+  workings     | "Workings"  | "0-9 add  Del remove  x exchange  z undo"
   night        | "Night"     | "↑↓ move  Enter show the train"
   uncovered    | "Uncovered" | "↑↓ move  Enter show where it fits"
 }
@@ -54,6 +56,7 @@ pub fn show(edit screen: Screen) {
   if ui.is_pressed(:char('z')) { screen.app.undo() }
   if ui.is_pressed(:char('Z')) { screen.app.redo() }
   if ui.is_pressed(:char('e')) { screen.wants_export = true }
+  if ui.is_pressed(:char('?')) { screen.dialog = :help }
   if ui.is_pressed(:char('q')) { ui.quit() }
   show_dialog(edit screen)
 }
@@ -68,6 +71,7 @@ fn workings(edit screen: Screen) {
 
   if ui.is_pressed(:char('x')) { screen.dialog = :exchange(Chooser.at_cursor(screen.app)) }
   if ui.is_pressed(:char('X')) { screen.dialog = :exchange(Chooser.along_row(screen.app)) }
+  if ui.is_pressed(:char('/')) { screen.dialog = :find(Finder.new()) }
   if ui.is_pressed(:enter) { screen.dialog = :entry(Entry.new(screen.app, "")) }
   for digit in "0123456789".chars {
     if ui.is_pressed(:char(digit)) { screen.dialog = :entry(Entry.new(screen.app, "{digit}")) }
@@ -91,6 +95,8 @@ fn show_dialog(edit screen: Screen) {
   is_done = match edit dialog {
     :entry(entry) => entry.show(edit screen.app)
     :exchange(chooser) => chooser.show(edit screen.app)
+    :find(finder) => finder.show(edit screen.app)
+    :help => help_dialog.show()
   }
 
   if is_done { screen.dialog = none }
@@ -121,5 +127,5 @@ fn tally(text: Str, count: Size) {
 
 fn status_line(screen: Screen) {
   if not screen.app.notice.is_empty() { return ui.label(screen.app.notice, style: styles.warning) }
-  ui.label("{screen.page.keys}  Tab page  e export  q quit", style: styles.muted)
+  ui.label("{screen.page.keys}  Tab page  e export  ? keys  q quit", style: styles.muted)
 }

@@ -69,3 +69,62 @@ test "Backspace at the end of a row removes its last trip" {
   var desk = Desk.new(all_covered)
   expect desk.press("{end}\x7f").contains("│ 101 · │")
 }
+
+test "/ finds a trip or a train" {
+  var desk = Desk.new("101 102 | 201 202 | 301")
+  _ = desk.press("/202\r")
+  expect desk.screen.app.cursor == plan.Cell { train: 1, column: 1 }
+  _ = desk.press("/R3\r")
+  expect desk.screen.app.cursor == plan.Cell { train: 2, column: 0 }
+  expect desk.press("/302\r").contains("302 is uncovered.")
+  expect desk.press("/R9\r").contains("There's no trip or train R9.")
+}
+
+test "? lists the keys" {
+  var desk = Desk.new("")
+  expect desk.press("?").contains("z, Z undo, redo")
+  expect not desk.press("\x1b").contains("z, Z undo, redo")
+}
+
+const keys = [
+  up,
+  down,
+  left,
+  right,
+  end,
+  delete,
+  "\r",
+  "\t",
+  "\x1b",
+  "x",
+  "X",
+  "y",
+  "z",
+  "Z",
+  "f",
+  "/",
+  "?",
+  "101\r",
+  "102\r",
+  "201\r",
+  "202\r",
+  "301\r",
+  "302\r",
+  "2",
+  "x\r",
+  "X\r",
+  "\x1b[6~",
+]
+
+test "any keys, on a screen of any size, leave a plan that undoes to the first" (
+  choices: List<u8>,
+  columns: u8,
+  rows: u8,
+) {
+  var desk = Desk.new(all_covered, (columns, rows % 40))
+  for choice in choices.first_items(40) { _ = desk.frame(keys[choice % keys.size]) }
+
+  _ = desk.frame("\x1b")
+  _ = desk.frame("z".repeat(desk.screen.app.changes))
+  expect desk.rows() == all_covered
+}
