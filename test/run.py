@@ -1,0 +1,116 @@
+#!/usr/bin/env python3
+"""Types into the built program, $PROGRAM, on a pseudo-terminal, and checks the files it writes."""
+import csv
+import fcntl
+import os
+import pathlib
+import pty
+import select
+import shutil
+import struct
+import subprocess
+import termios
+
+DOWN, RIGHT, END, DELETE = "\x1b[B", "\x1b[C", "\x1b[F", "\x1b[3~"
+
+
+def run(folder, keys):
+    keyboard, terminal = pty.openpty()
+    fcntl.ioctl(terminal, termios.TIOCSWINSZ, struct.pack("4H", 24, 80, 0, 0))
+    program = subprocess.Popen([os.environ["PROGRAM"], folder], stdin=terminal, stdout=terminal)
+    os.close(terminal)
+
+    def read():
+        assert select.select([keyboard], [], [], 60)[0], "the program is stuck"
+        try:
+            return os.read(keyboard, 65536)
+        except OSError:
+            return b""  # On Linux, this is how a read says that the program has closed the terminal.
+
+    try:
+        screen = b""
+        while b"Workings" not in screen:
+            output = read()
+            assert output, "the program ended before it drew anything"
+            screen += output
+        os.write(keyboard, (keys + "q").encode())
+        while read():
+            pass
+        assert program.wait() == 0
+    finally:
+        program.kill()
+
+
+def rows(path):
+    with open(path, newline="") as file:
+        return list(csv.DictReader(file))
+
+
+def check_sample():
+    """Follows the walk through the sample in README.md."""
+    shutil.copytree(pathlib.Path(__file__).resolve().parent.parent / "sample", "day")
+    run("day", "e")
+    assert [row["status"] for row in rows("day/workings.csv")].count("uncovered") == 2
+    assert rows("day/stabling.csv")[0]["inspection"] == "missed"
+
+    run("day", DOWN + "97074\r97087\r")
+    run("day", "X\re")
+    workings = rows("day/workings.csv")
+    assert len(workings) == 153 and all(row["status"] == "covered" for row in workings)
+    stabling = rows("day/stabling.csv")
+    assert all(row["status"] == "ok" for row in stabling)
+    assert stabling[0]["inspection"] == "booked"
+
+
+def write_large_day(folder, trains):
+    """Each train shuttles 14 times between one busy terminus and one of 20 outer stations."""
+
+    def write(name, header, lines):
+        pathlib.Path(folder, name).write_text("\n".join([header, *lines, ""]))
+
+    def clock(minutes):
+        return f"{minutes // 60:02}:{minutes % 60:02}"
+
+    trips, links = [], []
+    for train in range(trains):
+        for leg in range(14):
+            ends = (f"S{train % 20}", "CSMT") if leg % 2 == 0 else ("CSMT", f"S{train % 20}")
+            departs = 240 + train % 150 + leg * 75
+            number = 100000 + train * 14 + leg
+            trips.append(f"{number},{ends[0]},{clock(departs)},{ends[1]},{clock(departs + 55)},33,12,15")
+            links.append(f"R{train},{number}")
+
+    os.mkdir(folder)
+    header = "trip,from,departs,to,arrives,km,min_cars,max_cars"
+    write("trips.csv", header, trips)
+    write("tomorrow.csv", header, trips[::14])
+    write("links.csv", "train,trip", links)
+    write(
+        "stations.csv",
+        "station,turnaround,sidings,inspections,inspection_minutes",
+        ["CSMT,4,5x12,0,0"] + [f"S{at},5,{trains // 20}x15,{at % 2},120" for at in range(20)],
+    )
+    write(
+        "trains.csv",
+        "train,cars,starts_at,km,due_km,limit_km",
+        [f"R{at},12,S{at % 20},{at * 37 % 8000},8000,8600" for at in range(trains)],
+    )
+
+
+def check_large_day():
+    """This is more than Mumbai's Central and Western lines together."""
+    write_large_day("large", 300)
+    before = {row["trip"]: row["train"] for row in rows("large/links.csv")}
+    run("large", "X\r" + DOWN + RIGHT + "x\r" + DOWN + END + DELETE + "\t\t\t" + "e")
+
+    workings = rows("large/workings.csv")
+    assert sorted(row["trip"] for row in workings) == sorted(before)
+    assert [row["status"] for row in workings if row["status"] != "covered"] == ["uncovered"]
+    after = {row["trip"]: row["train"] for row in workings if row["train"]}
+    assert after == {row["trip"]: row["train"] for row in rows("large/links.csv")}
+    assert any(after[trip] != before[trip] for trip in after)
+
+
+if __name__ == "__main__":
+    check_sample()
+    check_large_day()
