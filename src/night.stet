@@ -33,6 +33,12 @@ pub fn Night.new(plan: Plan) -> Night {
       and stabled.station == checks.place(plan.day.trains[at], row_trips(plan, at))
   }
 
+  claim every at, stabled in result.trains {
+    stabled.km.units == stabled.train.km.units + row_trips(plan, at).sum(trip => trip.km.units)
+      and (stabled.inspection is :not_due) == (stabled.km < stabled.train.due_km)
+      and row_trips(plan, at).all(trip => trip.arrives <= stabled.free_at)
+  }
+
   claim result.occupants.size == result.sidings.size
   claim every at, occupant in result.occupants {
     if occupant is some(train) {
@@ -78,21 +84,38 @@ fn stable(plan: Plan, at: Size) -> Stabled {
   }
 }
 
+// Booking changes nothing but a due train's inspection, and may keep that train for longer.
+spec fn only_booked(before: [Stabled], after: [Stabled]) -> Bool {
+  after.size == before.size and every at, stabled in after {
+    stabled.train == before[at].train
+      and stabled.station == before[at].station
+      and stabled.km == before[at].km
+      and stabled.free_at >= before[at].free_at
+      and (stabled.inspection is :not_due) == (before[at].inspection is :not_due)
+  }
+}
+
 // A station's places go to the due trains that have the least distance left.
 fn book_inspections(edit trains: List<Stabled>, stations: [Station]) {
-  claim trains.size == (old trains).size
-  claim every at, stabled in trains {
-    stabled.train == (old trains)[at].train and stabled.station == (old trains)[at].station
-  }
+  claim only_booked(old trains, trains)
 
   for station in stations {
+    invariant only_booked(old trains, trains)
+
     var due = List<Size>()
     for at, stabled in trains {
+      invariant every train in due { train < trains.size and trains[train].inspection is :missed }
+
       if stabled.inspection is :missed and stabled.station == station.code { due.push(at) }
     }
 
     due.sort_by(at => trains[at].train.limit_km - trains[at].km)
     for at in due.first_items(station.inspections) {
+      invariant only_booked(old trains, trains)
+      invariant every train in due {
+        train < trains.size and trains[train].inspection is not :not_due
+      }
+
       trains[at].inspection = :booked
       trains[at].free_at += station.inspection_minutes
     }
