@@ -21,3 +21,27 @@
 5. The night never looks better than it is. A siding holds one train that fits it, and a first
    departure counts as covered only if a suitable train of its own is standing there.
 6. A change that the screen shows is saved, or the screen says that it isn't.
+
+## Other rules that a user would notice
+- A row is always in order of departure, so a trip goes to its place in time, wherever the cursor is.
+- Entering a trip that another train has moves it, after asking.
+- The turnaround is that of the station that the trip leaves from. A day's first trip needs none.
+- A train is taken to be where its previous trip ended, even if that trip has a fault.
+- A gap or a short turn further along a row doesn't stop an exchange. It moves with the trips, and
+  stays marked.
+- A spare train, or one that has finished, can take over another's remaining trips.
+- A station's inspections go to the due trains with the least distance left before their limit, even
+  if that makes one late for a first departure, which is then listed as a problem.
+- An inspection starts when the train arrives, and comes before the turnaround. It resets the
+  distance for tomorrow's first trip. The train still needs a siding.
+- A train that misses its inspection may still take a first departure that's within its limit.
+- When there aren't enough, sidings go to trains in the order of trains.csv, and trains go to the
+  earliest departures.
+- A mistake in any file stops the program from starting, and it names the line. That includes a line
+  of links.csv whose trip or train has left the timetable, so that no link is silently dropped.
+- The files are read once, at the start. An edit to links.csv while the program runs is saved over.
+- Only one copy of the program can have a folder open.
+- A failed save is tried again every two seconds. If it still fails at the end, the links are
+  printed, and the exit code is 1.
+- An export replaces the last one, and isn't refused for faults or uncovered trips.
+- Undo goes back as far as when the program started.
