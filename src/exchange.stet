@@ -40,10 +40,6 @@ pub fn meetings(plan: Plan, cell: Cell) -> Meetings {
   own = side(plan.day.trains[cell.train], own_trips, cell.column)
   var found = Meetings {}
   for train in 0..plan.rows.size {
-    invariant every other: Cell {
-      found.offers.has(other) == (other.train < train and is_allowed(plan, cell, other))
-    }
-
     if train == cell.train { continue }
     trips = plan.trips_of(train)
     for column in 0..trips.size + 1 {

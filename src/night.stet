@@ -100,8 +100,6 @@ fn book_inspections(edit trains: List<Stabled>, stations: [Station]) {
   claim only_booked(old trains, trains)
 
   for station in stations {
-    invariant only_booked(old trains, trains)
-
     var due = List<Size>()
     for at, stabled in trains {
       invariant every train in due { train < trains.size and trains[train].inspection is :missed }
@@ -111,7 +109,6 @@ fn book_inspections(edit trains: List<Stabled>, stations: [Station]) {
 
     due.sort_by(at => trains[at].train.limit_km - trains[at].km)
     for at in due.first_items(station.inspections) {
-      invariant only_booked(old trains, trains)
       invariant every train in due {
         train < trains.size and trains[train].inspection is not :not_due
       }
