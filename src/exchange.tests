@@ -1,5 +1,5 @@
 import ./small_day { rows_text }
-import ./timetable { Distance, Timetable }
+import ./timetable { Distance, Station, Timetable }
 
 fn at(train: Size, column: Size) -> Cell { Cell { train, column } }
 
@@ -72,7 +72,11 @@ fn shuttles(legs: [Leg], limit: Few) -> Plan {
   }
 
   trips.sort_by(trip => trip.departs)
-  small_day.plan_on(Timetable { stations: [], trains, trips, tomorrow: [] }, rows.join("|"))
+  stations = ["A", "B"].map(code => {
+    Station { code, turnaround: 1, sidings: [], inspections: 0, inspection_minutes: 0 }
+  })
+
+  small_day.plan_on(Timetable { stations, trains, trips, tomorrow: [] }, rows.join("|"))
 }
 
 fn faulty_trips(plan: Plan) -> Set<Size> {

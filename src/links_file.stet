@@ -29,6 +29,8 @@ pub fn text(plan: Plan) -> Text {
 // Refuses a link that doesn't fit the timetable, since the next save would erase one that it
 // skipped.
 pub fn parse(take day: Timetable, saved: Str) -> Plan {
+  proved require timetable.is_consistent(day)
+
   var plan = Plan.new(day)
   for row in sheet.read_rows(name, saved, ["train", "trip"]) {
     train = plan.day.find_train(row.cell("train"))

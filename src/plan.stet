@@ -1,8 +1,9 @@
 // Which train works which trips. Trains and trips are known by their positions in the timetable.
-import ./timetable { Timetable, Trip }
+import ./timetable { Station, Timetable, Trip }
 
 // There's a row for each train, with its trips in order of departure.
 pub type Plan { pub readonly day: Frozen<Timetable>, pub readonly rows: List<List<Size>> }
+  claim timetable.is_consistent(@day.value)
   claim @rows.size == @day.trains.size
   claim every row in @rows {
     every trip in row { trip < @day.trips.size }
@@ -18,6 +19,8 @@ pub spec fn times_worked(rows: [List<Size>], trip: Int) -> Int {
 pub data Cell { train: Size, column: Size }
 
 pub fn Plan.new(take day: Timetable) -> Plan {
+  proved require timetable.is_consistent(day)
+
   rows = List.filled(day.trains.size, List<Size>())
   Plan { day: Frozen.of(day), rows }
 }
@@ -111,4 +114,11 @@ pub fn Plan.swap_rests(edit self, a: Cell, b: Cell) {
   rest_of_b = @rows[b.train].split_off(b.column)
   @rows[a.train].append(rest_of_b)
   @rows[b.train].append(rest_of_a)
+}
+
+// The checks read a trip's own copy of its turnaround, and this is why they may.
+pub proof fn turnaround_is_the_stations(plan: Plan, trip: Trip, station: Station) {
+  require plan.day.trips.has(trip) or plan.day.tomorrow.has(trip)
+  require plan.day.stations.has(station), station.code == trip.from
+  claim trip.turnaround == station.turnaround
 }

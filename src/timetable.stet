@@ -45,12 +45,42 @@ pub data Trip {
   turnaround: Minutes,  // that of the station it leaves from
 } where departs < arrives
 
-// Both lists of trips are in order of departure.
 pub data Timetable {
   stations: List<Station>,
   trains: List<Train>,
   trips: List<Trip>,
   tomorrow: List<Trip>,
+}
+
+// What the rules take for granted about a day. Every plan's day is like this.
+pub spec fn is_consistent(day: Timetable) -> Bool {
+  day.stations.all_distinct(station => station.code)
+    and day.trains.size > 0
+    and day.trains.all_distinct(train => train.name)
+    and day.trains.all(train => has_station(day.stations, train.starts_at))
+    and are_listed_well(day.trips, day.stations)
+    and are_listed_well(day.tomorrow, day.stations)
+}
+
+pub spec fn has_station(stations: [Station], code: Str) -> Bool {
+  stations.any(station => station.code == code)
+}
+
+pub spec fn are_listed_well(trips: [Trip], stations: [Station]) -> Bool {
+  trips.all_distinct(trip => trip.number)
+    and are_in_order(trips)
+    and trips.all(trip => agrees_with_stations(trip, stations))
+}
+
+pub spec fn are_in_order(trips: [Trip]) -> Bool {
+  every later in 0..trips.size {
+    every earlier in 0..later { trips[earlier].departs <= trips[later].departs }
+  }
+}
+
+pub spec fn agrees_with_stations(trip: Trip, stations: [Station]) -> Bool {
+  stations.any(station => station.code == trip.from and station.turnaround == trip.turnaround)
+    and has_station(stations, trip.to)
 }
 
 pub fn Timetable.find_trip(self, number: Str) -> Size? {

@@ -5,6 +5,8 @@ import ./timetable { Cars, Distance, Km, Sidings, Station, Time, Timetable, Trai
 pub data Files { stations: Text, trains: Text, trips: Text, tomorrow: Text }
 
 pub fn parse(files: Files) -> Timetable {
+  claim if succeeds { timetable.is_consistent(result) }
+
   stations = parse_stations(files.stations)
   trains = parse_trains(files.trains, stations)
   trips = parse_trips("trips.csv", files.trips, stations)
@@ -13,9 +15,14 @@ pub fn parse(files: Files) -> Timetable {
 }
 
 fn parse_stations(text: Str) -> List<Station> {
+  claim if succeeds { result.all_distinct(station => station.code) }
+
   columns = ["station", "turnaround", "sidings", "inspections", "inspection_minutes"]
   var stations = List<Station>(), seen = Set<Text>()
   for row in read_rows("stations.csv", text, columns) {
+    invariant stations.all(listed => seen.has(listed.code))
+    invariant stations.all_distinct(listed => listed.code)
+
     stations.push(Station {
       code: new_name(row, "station", edit seen),
       turnaround: number(row, "turnaround"),
@@ -33,9 +40,19 @@ fn parse_stations(text: Str) -> List<Station> {
 }
 
 fn parse_trains(text: Str, stations: [Station]) -> List<Train> {
+  claim if succeeds {
+    result.size > 0
+      and result.all_distinct(train => train.name)
+      and result.all(train => timetable.has_station(stations, train.starts_at))
+  }
+
   columns = ["train", "cars", "starts_at", "km", "due_km", "limit_km"]
   var trains = List<Train>(), seen = Set<Text>()
   for row in read_rows("trains.csv", text, columns) {
+    invariant trains.all(listed => seen.has(listed.name))
+    invariant trains.all_distinct(listed => listed.name)
+    invariant trains.all(listed => timetable.has_station(stations, listed.starts_at))
+
     train = Train {
       name: new_name(row, "train", edit seen),
       cars: cars(row, "cars"),
@@ -57,9 +74,15 @@ fn parse_trains(text: Str, stations: [Station]) -> List<Train> {
 }
 
 fn parse_trips(file: Str, text: Str, stations: [Station]) -> List<Trip> {
+  claim if succeeds { timetable.are_listed_well(result, stations) }
+
   columns = ["trip", "from", "departs", "to", "arrives", "km", "min_cars", "max_cars"]
   var trips = List<Trip>(), seen = Set<Text>()
   for row in read_rows(file, text, columns) {
+    invariant trips.all(listed => seen.has(listed.number))
+    invariant trips.all_distinct(listed => listed.number)
+    invariant trips.all(listed => timetable.agrees_with_stations(listed, stations))
+
     (departs, arrives) = (time(row, "departs"), time(row, "arrives"))
     if arrives <= departs {
       fail row.error("it must arrive after it departs (after midnight, write 00:35 as 24:35)")
