@@ -1,3 +1,4 @@
+import ./drawn_day { DrawnDay }
 import ./small_day
 
 // Returns the error after `from` is changed to `to` in the small day's files.
@@ -33,6 +34,36 @@ test "trips are put in order of departure, and take their origin's turnaround" {
   expect day.trains[0]
     == Train { name: "R1", cars: 12, starts_at: "KYN", km: 900, due_km: 950, limit_km: 1100 }
   expect day.stations[0].sidings == [Sidings { count: 1, cars: 12 }, Sidings { count: 1, cars: 15 }]
+}
+
+fn trips_file(trips: [Trip]) -> Text {
+  var text = "trip,from,departs,to,arrives,km,min_cars,max_cars\n"
+  for trip in trips {
+    (departs, arrives) = (timetable.clock(trip.departs), timetable.clock(trip.arrives))
+    text.add("{trip.number},{trip.from},{departs},{trip.to},{arrives},")
+    text.add("{trip.km},{trip.min_cars},{trip.max_cars}\n")
+  }
+
+  text
+}
+
+fn files_for(day: Timetable) -> Files {
+  var stations = "station,turnaround,sidings,inspections,inspection_minutes\n"
+  for Station { code, turnaround, sidings, inspections, inspection_minutes } in day.stations {
+    space = sidings.map(group => "{group.count}x{group.cars}").join(" ")
+    stations.add("{code},{turnaround},{space},{inspections},{inspection_minutes}\n")
+  }
+
+  var trains = "train,cars,starts_at,km,due_km,limit_km\n"
+  for Train { name, cars: length, starts_at, km, due_km, limit_km } in day.trains {
+    trains.add("{name},{length},{starts_at},{km},{due_km},{limit_km}\n")
+  }
+
+  Files { stations, trains, trips: trips_file(day.trips), tomorrow: trips_file(day.tomorrow) }
+}
+
+test "every cell of any day reaches its own field" (drawn: DrawnDay) {
+  expect parse(files_for(drawn.timetable())) == drawn.timetable()
 }
 
 test "a spreadsheet's byte-order mark, spaces, extra columns and empty rows are accepted" {
