@@ -10,6 +10,14 @@ pub type Plan { pub readonly day: Frozen<Timetable>, pub readonly rows: List<Lis
   }
   // No trip is worked twice.
   claim every trip in 0..@day.trips.size { times_worked(@rows, trip) <= 1 }
+  // The timetable is in order of departure, so this keeps the rows in that order too.
+  claim every row in @rows { is_rising(row) }
+
+pub spec fn is_rising(row: [Size]) -> Bool {
+  every later in 0..row.size {
+    every earlier in 0..later { row[earlier] < row[later] }
+  }
+}
 
 pub spec fn times_worked(rows: [List<Size>], trip: Int) -> Int {
   rows.sum(row => row.count(other => other == trip))
@@ -39,11 +47,15 @@ pub spec fn row_trips(plan: Plan, train: Int) -> [Trip] {
 pub fn Plan.trips_of(self, train: Size) -> List<Trip> {
   require train < @rows.size
   claim result == row_trips(self, train)
+  claim timetable.are_in_order(result)
 
   @rows[train].map(trip => @day.trips[trip])
 }
 
 pub fn Plan.cell_of(self, trip: Size) -> Cell? {
+  claim (result is none) == (times_worked(@rows, trip) == 0)
+  claim if result is some(cell) { @rows.get(cell.train)?.get(cell.column) == trip }
+
   for train, row in @rows {
     if row.find(trip) is some(column) { return Cell { train, column } }
   }
@@ -93,12 +105,22 @@ pub fn Plan.assign(edit self, train: Size, trip: Size) {
 
   @unassign(trip)
   column = @rows[train].count(other => other < trip)
+  proof earlier_come_first(@rows[train], trip)
   @rows[train].insert(column, trip)
+}
+
+proof fn earlier_come_first(row: [Size], trip: Size) {
+  require is_rising(row)
+  claim every at, listed in row { (listed < trip) == (at < row.count(other => other < trip)) }
+
+  if row.size > 0 { earlier_come_first(row[..row.size - 1], trip) }
 }
 
 // Swaps two rows from these cells on. The exchange module decides when that's allowed.
 pub fn Plan.swap_rests(edit self, a: Cell, b: Cell) {
   require @has_cell(a) and @has_cell(b) and a.train != b.train
+  proved require is_rising(@rows[a.train][..a.column] + @rows[b.train][b.column..])
+  proved require is_rising(@rows[b.train][..b.column] + @rows[a.train][a.column..])
   claim identical(@day, old @day)
   claim @rows[a.train] == (old @rows)[a.train][..a.column] + (old @rows)[b.train][b.column..]
   claim @rows[b.train] == (old @rows)[b.train][..b.column] + (old @rows)[a.train][a.column..]
