@@ -1,6 +1,6 @@
 // Where each train ends the night, and what that means for sidings, inspections and the morning.
 import ./checks
-import ./matching
+import ./matching { times_held }
 import ./plan { Plan, row_trips }
 import ./timetable { Cars, Km, Station, Timetable, Train, Trip, minutes_per_day }
 
@@ -42,9 +42,7 @@ pub fn Night.new(plan: Plan) -> Night {
   claim result.occupants.size == result.sidings.size
   claim every at, occupant in result.occupants {
     if occupant is some(train) {
-      train < result.trains.size
-        and result.trains[train].station == result.sidings[at].station
-        and result.trains[train].train.cars <= result.sidings[at].cars
+      train < result.trains.size and fits_in(result.trains[train], result.sidings[at])
     }
   }
 
@@ -52,6 +50,25 @@ pub fn Night.new(plan: Plan) -> Night {
   claim every train, first_trip in result.first_trips {
     if first_trip is some(at) {
       at < plan.day.tomorrow.size and is_ready_for(result.trains[train], plan.day.tomorrow[at])
+    }
+  }
+
+  // No train holds two sidings, and no first departure is given to two trains.
+  claim every train in 0..result.trains.size { times_held(result.occupants, train) <= 1 }
+  claim every at in 0..plan.day.tomorrow.size { times_held(result.first_trips, at) <= 1 }
+
+  // No train is left out beside a free siding that it fits, nor a departure beside a spare train.
+  claim every train, stabled in result.trains {
+    every at, siding in result.sidings {
+      if result.occupants[at] is none and fits_in(stabled, siding) { result.occupants.has(train) }
+    }
+  }
+
+  claim every at, trip in plan.day.tomorrow {
+    every train, stabled in result.trains {
+      if result.first_trips[train] is none and is_ready_for(stabled, trip) {
+        result.first_trips.has(at)
+      }
     }
   }
 
@@ -133,6 +150,10 @@ fn list_sidings(stations: [Station], trains: [Stabled]) -> List<Siding> {
   }
 
   sidings
+}
+
+pub spec fn fits_in(stabled: Stabled, siding: Siding) -> Bool {
+  stabled.station == siding.station and stabled.train.cars <= siding.cars
 }
 
 pub spec fn is_ready_for(stabled: Stabled, trip: Trip) -> Bool {
