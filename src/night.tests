@@ -26,6 +26,25 @@ test "the one inspection goes to the train with the least distance left" {
   expect problems_with(after_exchange, day => day.trains[2].km = 901) == [:not_inspected(0)]
 }
 
+// Every train is due. R2 has the least distance left, and R1 the most.
+fn inspections_at_kyn(places: u16, r2_ends_at: Str) -> List<Inspection> {
+  var day = small_day.day()
+  day.stations[2].inspections = places
+  day.trains[1].starts_at = r2_ends_at
+  (day.trains[0].km, day.trains[1].km, day.trains[2].km) = (960, 990, 970)
+  Night.new(Plan.new(day)).trains.map(stabled => stabled.inspection)
+}
+
+test "a station books as many inspections as it has places, and no more" {
+  expect inspections_at_kyn(0, "KYN") == [:missed, :missed, :missed]
+  expect inspections_at_kyn(2, "KYN") == [:missed, :booked, :booked]
+  expect inspections_at_kyn(each(3, 65535), "KYN") == [:booked, :booked, :booked]
+}
+
+test "a station's places don't go to a train that ends elsewhere" {
+  expect inspections_at_kyn(each(2, 3), "TNA") == [:booked, :missed, :booked]
+}
+
 test "a train with no trips stays where it started" {
   night = Night.new(small_day.plan(""))
   expect night.trains.map(stabled => copy stabled.station).join(" ") == "KYN TNA KYN"
