@@ -1,10 +1,10 @@
 // Where each train ends the night, and what that means for sidings, inspections and the morning.
 import ./checks
+import ./inspections
 import ./matching { times_held }
 import ./plan { Plan, row_trips }
-import ./timetable { Cars, Km, Sidings, Station, Timetable, Train, Trip, minutes_per_day }
-import ./inspections
 import ./siding_space { Siding, count_sidings, count_stabled, fits_in, lists_space, space_for }
+import ./timetable { Cars, Km, Sidings, Station, Timetable, Train, Trip, minutes_per_day }
 
 pub type Inspection = not_due | booked | missed
 
@@ -148,6 +148,8 @@ pub spec fn is_ready_for(stabled: Stabled, trip: Trip) -> Bool {
 }
 
 fn can_start(stabled: Stabled, trip: Trip) -> Bool {
+  claim result == is_ready_for(stabled, trip)
+
   km_since_inspection: Km = if stabled.inspection is :booked { 0 } else { stabled.km }
   stabled.station == trip.from
     and checks.length_suits(stabled.train, trip)

@@ -1,3 +1,5 @@
+import ./drawn_day { DrawnDay }
+import ./exhaustive
 import ./small_day
 import ./timetable { Sidings }
 
@@ -103,4 +105,29 @@ test "as many trains are stabled as the sidings allow" (is_long: [Bool; 3], shor
   })
 
   expect found.size == max(0, max(3 - Int(short) - long, is_long.count(each => each) - long))
+}
+
+test "sidings go to as many trains as they can, in the order of trains.csv" (drawn: DrawnDay) {
+  plan = drawn.plan()
+  night = Night.new(plan)
+  sidings = plan.day.stations.flat_map(station => {
+    station.sidings.flat_map(group => List.filled(group.count, (copy station.code, group.cars)))
+  })
+
+  served = exhaustive.served(night.trains.size, sidings.size, (train, at) => {
+    (station, cars) = sidings[at]
+    night.trains[train].station == station and plan.day.trains[train].cars <= cars
+  })
+
+  for train in 0..night.trains.size { expect night.has_siding(train) == served.has(train) }
+}
+
+test "trains go to as many first departures as they can, the earliest first" (drawn: DrawnDay) {
+  plan = drawn.plan()
+  (night, tomorrow) = (Night.new(plan), plan.day.tomorrow)
+  served = exhaustive.served(tomorrow.size, night.trains.size, (at, train) => {
+    can_start(night.trains[train], tomorrow[at])
+  })
+
+  for at in 0..tomorrow.size { expect (night.train_for(at) is not none) == served.has(at) }
 }
