@@ -15,6 +15,11 @@ pub type App {
   past: List<Version> = [],
   future: List<Version> = [],
 }
+  claim @review.plan.has_cell(@cursor)
+  // The exchanges that the grid marks are never left over from another plan or cell.
+  claim every other: Cell {
+    @meetings.offers.has(other) == exchange.is_allowed(@review.plan, @cursor, other)
+  }
 
 pub fn App.new(take plan: Plan) -> App {
   cursor = Cell { train: 0, column: 0 }
@@ -23,10 +28,13 @@ pub fn App.new(take plan: Plan) -> App {
 
 // Moves the cursor to this cell, or as near to it as the grid goes.
 pub fn App.move_to(edit self, train: Int, column: Int) {
-  rows = @review.plan.rows
-  nearest = train.clamp(0, rows.size - 1)
-  @cursor = Cell { train: nearest, column: column.clamp(0, rows[nearest].size) }
+  @cursor = nearest_cell(@review.plan, train, column)
   @meetings = exchange.meetings(@review.plan, @cursor)
+}
+
+fn nearest_cell(plan: Plan, train: Int, column: Int) -> Cell {
+  nearest = train.clamp(0, plan.rows.size - 1)
+  Cell { train: nearest, column: column.clamp(0, plan.rows[nearest].size) }
 }
 
 pub fn App.move_by(edit self, trains: Int, columns: Int) {
@@ -88,7 +96,8 @@ fn App.change_to(edit self, take plan: Plan) {
 }
 
 fn App.show(edit self, take plan: Plan, cursor: Cell) {
+  @cursor = nearest_cell(plan, cursor.train, cursor.column)
+  @meetings = exchange.meetings(plan, @cursor)
   @review = Frozen.of(Review.new(plan))
   @changes += 1
-  @move_to(cursor.train, cursor.column)
 }
