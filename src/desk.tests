@@ -2,6 +2,7 @@
 import extra/term_ui as ui
 import extra/tui { Frame }
 import ./app { App }
+import ./plan { Plan }
 import ./small_day
 import ./view { Screen }
 
@@ -16,7 +17,12 @@ pub const all_covered = "101 102 | 201 202 | 301 302"
 pub data Desk { screen: Screen, session: ui.Session }
 
 pub fn Desk.new(rows: Str, size: (Int, Int) = (80, 24)) -> Desk {
-  Desk { screen: Screen { app: App.new(small_day.plan(rows)) }, session: ui.Session.new(size) }
+  Desk.on(small_day.plan(rows), size)
+}
+
+// By default, the screen has room for the whole of a drawn day.
+pub fn Desk.on(take plan: Plan, size: (Int, Int) = (120, 40)) -> Desk {
+  Desk { screen: Screen { app: App.new(plan) }, session: ui.Session.new(size) }
 }
 
 pub fn Desk.frame(edit self, keys: Str) -> Frame {

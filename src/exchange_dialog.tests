@@ -1,4 +1,5 @@
 import ./desk as desks { Desk, all_covered, down, end, right }
+import ./drawn_day { DrawnDay }
 
 test "the grid marks where the train at the cursor can exchange" {
   var desk = Desk.new(all_covered)
@@ -43,4 +44,25 @@ test "X offers the whole row's exchanges with the best first, and the one that's
   expect desk.press(down).contains("Causes: R1 is due")
   _ = desk.press("\r")
   expect desk.rows() == "101 102 | 201 202 | " and desk.screen.app.cursor.column == 1
+}
+
+test "any exchange brings the night that its preview showed" (drawn: DrawnDay, is_second: Bool) {
+  plan = drawn.plan()
+  for train in 0..plan.rows.size {
+    var desk = Desk.on(plan)
+    screen = desk.press("{down.repeat(train)}X{down.repeat(Int(is_second))}")
+    offers = screen.lines().filter(line => line.contains("With R"))
+    picked = offers.get(Int(is_second)) else continue
+    problems_before = desk.screen.app.review.problems.size
+
+    _ = desk.press("\r")
+    after = desk.screen.app.review
+    expect after.plan.rows[train] != plan.rows[train]
+    expect picked.contains("night problems {problems_before} → {after.problems.size} ")
+    for at, row in after.plan.rows {
+      shown =
+        "{plan.day.trains[at].name} after {wording.night_of(plan.day.value, after.night, at)} │"
+      expect screen.contains(shown) == (row != plan.rows[at])
+    }
+  }
 }

@@ -1,4 +1,6 @@
 import ./desk as desks { Desk, down }
+import ./drawn_day { DrawnDay }
+import ./night { Night }
 import ./plan { Cell }
 
 test "the night counts each station's trains against its sidings and departures" {
@@ -31,4 +33,36 @@ test "Enter on a problem goes to the end of its train's row" {
   var desk = Desk.new("101 102 | 201 102 | 301 302")
   expect desk.press("\t{down.repeat(6)}\r").contains("[Workings]")
   expect desk.screen.app.cursor == Cell { train: 0, column: 1 } and desk.screen.dialog is none
+}
+
+fn out_of(are_served: [Bool]) -> Text {
+  if are_served.is_empty() { return "-" }
+  mark = if are_served.has(false) { "!" } else { "" }
+  "{are_served.count(is_served => is_served)} of {are_served.size}{mark}"
+}
+
+test "the page has each station's counts and every problem, on any day" (drawn: DrawnDay) {
+  plan = drawn.plan()
+  (day, tonight) = (plan.day.value, Night.new(plan))
+  problems = tonight.problems(day)
+  var desk = Desk.on(plan)
+  screen = desk.press("\t")
+  expect screen.lines().filter(line => line.starts_with("! ")).join("\n")
+    == problems.map(problem => "! {wording.problem(day, tonight, problem)}").join("\n")
+
+  for station in day.stations {
+    var stabled = List<Bool>(), inspected = List<Bool>(), started = List<Bool>()
+    for at, train in tonight.trains {
+      if train.station != station.code { continue }
+      stabled.push(not problems.has(:no_siding(at)))
+      if train.km >= train.train.due_km { inspected.push(not problems.has(:not_inspected(at))) }
+    }
+
+    for at, trip in day.tomorrow {
+      if trip.from == station.code { started.push(not problems.has(:no_train(at))) }
+    }
+
+    counts = "{out_of(stabled)} {out_of(inspected)} {out_of(started)}"
+    expect screen.contains("\n{station.code} {counts} ")
+  }
 }

@@ -1,4 +1,5 @@
 import ./desk as desks { Desk, all_covered, down }
+import ./drawn_day { DrawnDay }
 
 test "uncovered trips are listed with the trains that they fit" {
   var desk = Desk.new("101 | 201 | 301")
@@ -26,4 +27,14 @@ test "it says so if no train fits, or if nothing is uncovered" {
   expect desk.press("\t\t{down}\r").contains("No train is there in time")
   desk = Desk.new(all_covered)
   expect desk.press("\t\t\r").contains("Every trip has a train.")
+}
+
+test "the page lists just the trips that are in no row, on any day" (drawn: DrawnDay) {
+  plan = drawn.plan()
+  var desk = Desk.on(plan)
+  screen = desk.press("\t\t")
+  for at, trip in plan.day.trips {
+    times_listed = screen.lines().count(line => line.starts_with("{trip.number} "))
+    expect times_listed + plan.rows.count(row => row.has(at)) == 1
+  }
 }

@@ -1,4 +1,8 @@
+import ./checks
 import ./desk as desks { Desk, all_covered, delete, down, end, left, right, up }
+import ./drawn_day { DrawnDay }
+import ./exchange
+import ./night as nights { Night }
 import ./plan
 
 test "each row shows a train's trips and its night" {
@@ -17,6 +21,41 @@ test "faults and a missing siding are marked" {
   screen = desk.press("")
   expect screen.contains("│ 202! 302! ·") and screen.contains("│ TNA! 100")
   expect screen.contains("2 uncovered 2 faults")
+}
+
+// A train's line of the grid, with the cursor in the first cell.
+fn grid_line(shown: plan.Plan, tonight: Night, at: Size) -> Text {
+  (train, trips, stabled) = (shown.day.trains[at], shown.trips_of(at), tonight.trains[at])
+  var line = "{train.name} {train.cars} {train.starts_at} │"
+  for column in 0..=trips.size {
+    after = exchange.make(shown, plan.Cell { train: 0, column: 0 }, plan.Cell { train: at, column })
+    line.add(if after is none { " " } else { "⇄" })
+    trip = trips.get(column) else break
+    line.add(trip.number)
+    line.add(if checks.faults(train, trips[..column], trip).is_empty() { " " } else { "!" })
+  }
+
+  line.add("· │ {stabled.station}{if tonight.occupants.has(at) { "" } else { "!" }}")
+  line.add(" {stabled.km.to_int(:half_up)}")
+  line.replace("  ", " ") + match stabled.inspection {
+    :not_due => ""
+    :booked => " booked"
+    :missed => " missed!"
+  }
+}
+
+test "the grid and its totals show what the checks found, on any day" (drawn: DrawnDay) {
+  shown = drawn.plan()
+  tonight = Night.new(shown)
+  var desk = Desk.on(shown), faults = 0
+  lines = desk.press("").lines().map(line => copy line)
+  for at, train in shown.day.trains {
+    expect lines[2 + at] == grid_line(shown, tonight, at)
+    faults += checks.row_faults(train, shown.trips_of(at)).count(found => not found.is_empty())
+  }
+
+  expect lines[0].contains(" {shown.uncovered().size} uncovered {faults} fault")
+  expect lines[0].contains(" {tonight.problems(shown.day.value).size} night problem")
 }
 
 test "the cursor stays inside the grid" {
