@@ -1,33 +1,145 @@
 // The two CSV files that go out to the sheds and the crews, to be opened in a spreadsheet.
 import csv
-import ./checks
+import ./checks { Fault }
+import ./exchange { is_sound }
 import ./night { Night }
-import ./plan { Plan }
-import ./timetable { Trip, clock }
+import ./plan { Plan, times_worked }
+import ./timetable { Train, Trip, clock }
 import ./wording
+
+type Line = List<Text>
+
+const workings_header: Line = [
+  "train", "trip", "from", "departs", "to", "arrives", "km", "status", "km_since_inspection",
+  "faults",
+]
 
 // A line for every trip: train by train, and then the uncovered ones.
 pub fn workings(plan: Plan) -> Text {
-  var out = csv.Writer.for_people(',')
-  write_header(edit out, "train trip from departs to arrives km status km_since_inspection faults")
-  for at, train in plan.day.trains {
-    trips = plan.trips_of(at)
-    for column, faults in checks.row_faults(train, trips) {
-      write_trip(edit out, train.name, trips[column])
-      out.write_cell(if faults.is_empty() { "covered" } else { "fault" })
-      out.write_cell(checks.km_after(train, trips[..column + 1]).text())
-      out.write_cell(faults.map(fault => wording.fault(train, trips[column], fault)).join("; "))
-      out.end_row()
+  claim reads_as(result, workings_header, working_lines(plan))
+
+  csv_text(workings_header, working_lines(plan))
+}
+
+spec fn is_about(line: [Text], trip: Trip) -> Bool { line.size == 10 and line[1] == trip.number }
+
+spec fn says(line: [Text], trip: Trip, train: Str, status: Str) -> Bool {
+  is_about(line, trip) and line[0] == train and line[7] == status
+}
+
+spec fn says_worked(line: [Text], plan: Plan, train: Int, column: Int) -> Bool {
+  require 0 <= train < plan.rows.size and 0 <= column < plan.rows[train].size
+
+  status = if is_sound(plan, train, column) { "covered" } else { "fault" }
+  says(line, plan.day.trips[plan.rows[train][column]], plan.day.trains[train].name, status)
+}
+
+fn working_lines(plan: Plan) -> List<Line> {
+  claim every line in result { plan.day.trips.any(trip => is_about(line, trip)) }
+
+  // Each trip has one line, and that gives its train or says that it's uncovered.
+  claim every trip in plan.day.trips { result.count(line => is_about(line, trip)) == 1 }
+  claim every train, row in plan.rows {
+    every column in 0..row.size { result.any(line => says_worked(line, plan, train, column)) }
+  }
+
+  claim every at, trip in plan.day.trips {
+    if times_worked(plan.rows, at) == 0 { result.any(line => says(line, trip, "", "uncovered")) }
+  }
+
+  var lines = List<Line>()
+  for train in 0..plan.rows.size {
+    invariant every line in lines { plan.day.trips.any(trip => is_about(line, trip)) }
+    invariant every at, trip in plan.day.trips {
+      lines.count(line => is_about(line, trip)) == times_worked(plan.rows[..train], at)
     }
+
+    invariant every done in 0..train {
+      every column in 0..plan.rows[done].size {
+        lines.any(line => says_worked(line, plan, done, column))
+      }
+    }
+
+    lines.append(row_lines(plan, train))
   }
 
-  for trip in plan.uncovered() {
-    write_trip(edit out, "", plan.day.trips[trip])
-    for cell in ["uncovered", "", ""] { out.write_cell(cell) }
-    out.end_row()
+  lines.append(uncovered_lines(plan))
+  lines
+}
+
+fn row_lines(plan: Plan, at: Size) -> List<Line> {
+  require at < plan.rows.size
+  claim result.size == plan.rows[at].size
+  claim every column, line in result { says_worked(line, plan, at, column) }
+  claim counts_agree(plan, plan.rows[at], result)
+
+  (train, trips) = (plan.day.trains[at], plan.trips_of(at))
+  var lines = List<Line>()
+  for column, faults in checks.row_faults(train, trips) {
+    invariant lines.size == column
+    invariant every done, line in lines { says_worked(line, plan, at, done) }
+
+    status = if faults.is_empty() { "covered" } else { "fault" }
+    km = checks.km_after(train, trips[..column + 1]).text()
+    reasons = faults.map(fault => wording.fault(train, trips[column], fault)).join("; ")
+    lines.push(trip_line(train.name, trips[column], status, km, reasons))
   }
 
-  out.take_text()
+  proof one_line_each(plan, plan.rows[at], lines)
+  lines
+}
+
+fn uncovered_lines(plan: Plan) -> List<Line> {
+  claim every at, trip in plan.day.trips {
+    times_worked(plan.rows, at) + result.count(line => is_about(line, trip)) == 1
+  }
+
+  claim every line in result {
+    plan.day.trips.any(trip => says(line, trip, "", "uncovered"))
+  }
+
+  uncovered = plan.uncovered()
+  lines = uncovered.map(trip => trip_line("", plan.day.trips[trip], "uncovered", "", ""))
+  proof one_line_each(plan, uncovered, lines)
+  lines
+}
+
+fn trip_line(train: Str, trip: Trip, status: Str, km_since_inspection: Str, faults: Str) -> Line {
+  claim says(result, trip, train, status)
+
+  (departs, arrives, km) = (clock(trip.departs), clock(trip.arrives), trip.km.text())
+  [
+    train,
+    trip.number,
+    trip.from,
+    departs,
+    trip.to,
+    arrives,
+    km,
+    status,
+    km_since_inspection,
+    faults,
+  ]
+}
+
+spec fn counts_agree(plan: Plan, trips: [Size], lines: [Line]) -> Bool {
+  every at, trip in plan.day.trips {
+    lines.count(line => is_about(line, trip)) == trips.count(other => other == at)
+  }
+}
+
+// No two trips share a number, so a line is never taken for another trip's.
+proof fn one_line_each(plan: Plan, trips: [Size], lines: [Line]) {
+  require lines.size == trips.size
+  require every at, trip in trips {
+    trip < plan.day.trips.size and is_about(lines[at], plan.day.trips[trip])
+  }
+
+  claim counts_agree(plan, trips, lines)
+
+  if trips.size > 0 {
+    one_line_each(plan, trips[..trips.size - 1], lines[..trips.size - 1])
+  }
 }
 
 // A line for every train, and then one for each first departure that has none.
@@ -63,9 +175,25 @@ fn write_header(edit out: csv.Writer, columns: Str) {
   out.end_row()
 }
 
-fn write_trip(edit out: csv.Writer, train: Str, trip: Trip) {
-  (departs, arrives, km) = (clock(trip.departs), clock(trip.arrives), trip.km.text())
-  for cell in [train, trip.number, trip.from, departs, trip.to, arrives, km] {
-    out.write_cell(cell)
+// Whether a CSV reader finds just these cells in the text, apart from a ' that stops a formula.
+spec fn reads_as(text: Str, header: Line, lines: [Line]) -> Bool {
+  csv.is_written_table(text, [header] + lines, ',', true)
+}
+
+fn csv_text(header: Line, take lines: List<Line>) -> Text {
+  proved require header.size > 0 and lines.all(line => line.size == header.size)
+  claim reads_as(result, header, old lines)
+
+  lines.insert(0, header)
+  var out = csv.Writer.for_people(',')
+  for at, line in lines {
+    invariant out.escapes_formulas() and out.separator_byte() == ','
+    invariant csv.is_written_table(out.pending_text(), lines[..at], ',', true)
+
+    spec before = out.pending_text()
+    out.write_row(line)
+    proof csv.written_table_grows(out.pending_text(), before, lines, at, out)
   }
+
+  out.take_text()
 }

@@ -1,3 +1,4 @@
+import ./drawn_day { DrawnDay }
 import ./small_day
 
 test "the workings give each train's trips, their faults, and what's uncovered" {
@@ -37,5 +38,29 @@ test "every trip is exported once, with its train or as uncovered" (workers: [Tr
       lines.first_where(cells => cells[1] == plan.day.trips[trip].number) else panic("it's lost")
     expect line[0] == if worker is some(train) { "R{train + 1}" } else { "" }
     expect (line[7] == "uncovered") == (worker is none)
+  }
+}
+
+test "the workings read back in order with every detail, even with an awkward name" (
+  drawn: DrawnDay,
+) {
+  var day = drawn.timetable()
+  day.trains[0].name = `=R,"1"`
+  plan = small_day.plan_on(day, small_day.rows_text(drawn.plan()))
+  lines = csv.rows(workings(plan), ',')
+  order = plan.rows.flat_map(row => copy row) + plan.uncovered()
+  expect lines.size == 1 + order.size
+  for at, trip in order.map(trip => plan.day.trips[trip]) {
+    line = lines[1 + at]
+    expect line[1..7].join(" ")
+      == "{trip.number} {trip.from} {clock(trip.departs)} {trip.to} {clock(trip.arrives)} {trip.km}"
+
+    cell = plan.cell_of(order[at]) else continue
+    (train, trips) = (plan.day.trains[cell.train], plan.trips_of(cell.train))
+    expect csv.unescape_formula(line[0]) == train.name
+    expect line[8] == "{checks.km_after(train, trips[..cell.column]) + trip.km}"
+    for fault in checks.faults(train, trips[..cell.column], trip) {
+      expect line[9].contains(wording.fault(train, trip, fault))
+    }
   }
 }

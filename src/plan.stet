@@ -64,6 +64,8 @@ pub fn Plan.cell_of(self, trip: Size) -> Cell? {
 }
 
 pub fn Plan.uncovered(self) -> List<Size> {
+  claim every trip in result { trip < @day.trips.size }
+
   // Each trip is either worked once or listed once.
   claim every trip in 0..@day.trips.size {
     times_worked(@rows, trip) + result.count(other => other == trip) == 1
