@@ -2,6 +2,7 @@
 import csv
 import ./checks { Fault }
 import ./exchange { is_sound }
+import ./matching { times_held }
 import ./night { Night }
 import ./plan { Plan, times_worked }
 import ./timetable { Train, Trip, clock }
@@ -142,37 +143,97 @@ proof fn one_line_each(plan: Plan, trips: [Size], lines: [Line]) {
   }
 }
 
+const stabling_header: Line = [
+  "train", "cars", "station", "km_since_inspection", "siding", "inspection", "tomorrow", "status",
+]
+
 // A line for every train, and then one for each first departure that has none.
 pub fn stabling(plan: Plan) -> Text {
-  tonight = Night.new(plan)
-  var out = csv.Writer.for_people(',')
-  write_header(edit out, "train cars station km_since_inspection siding inspection tomorrow status")
-  for at, stabled in tonight.trains {
-    is_sound = tonight.has_siding(at) and stabled.inspection is not :missed
-    out.write_row([
-      stabled.train.name,
-      "{stabled.train.cars}",
-      stabled.station,
-      stabled.km.text(),
-      if tonight.has_siding(at) { "yes" } else { "no" },
-      wording.inspection(stabled.inspection),
-      if tonight.first_trips[at] is some(trip) { plan.day.tomorrow[trip].number } else { "" },
-      if is_sound { "ok" } else { "problem" },
-    ])
+  claim reads_as(result, stabling_header, stabling_lines(plan.day.tomorrow, Night.new(plan)))
+
+  csv_text(stabling_header, stabling_lines(plan.day.tomorrow, Night.new(plan)))
+}
+
+spec fn says_stabled(line: [Text], tomorrow: [Trip], tonight: Night, at: Int) -> Bool {
+  require 0 <= at < tonight.trains.size
+
+  (stabled, has_siding) = (tonight.trains[at], times_held(tonight.occupants, at) > 0)
+  inspection = match stabled.inspection {
+    :not_due => "not due"
+    :booked => "booked"
+    :missed => "missed"
   }
 
-  for at, trip in plan.day.tomorrow {
+  line.size == 8
+    and line[0] == stabled.train.name
+    and line[2] == stabled.station
+    and line[4] == (if has_siding { "yes" } else { "no" })
+    and line[5] == inspection
+    and line[6] == first_trip_number(tomorrow, tonight, at)
+    and line[7] == (if has_siding and inspection != "missed" { "ok" } else { "problem" })
+}
+
+spec fn first_trip_number(tomorrow: [Trip], tonight: Night, train: Int) -> Str {
+  some(some(at)) = tonight.first_trips.get(train) else return ""
+  tomorrow.get(at)?.number else ""
+}
+
+spec fn says_no_train(line: [Text], trip: Trip) -> Bool {
+  line.size == 8
+    and line[0] == ""
+    and line[2] == trip.from
+    and line[6] == trip.number
+    and line[7] == "uncovered"
+}
+
+fn stabling_lines(tomorrow: [Trip], tonight: Night) -> List<Line> {
+  claim result.size
+    == tonight.trains.size
+      + range_list(0, tomorrow.size).count(at => times_held(tonight.first_trips, at) == 0)
+  claim every line in result { line.size == stabling_header.size }
+  claim every at in 0..tonight.trains.size { says_stabled(result[at], tomorrow, tonight, at) }
+  claim every at, trip in tomorrow {
+    tonight.first_trips.has(at) or result.any(line => says_no_train(line, trip))
+  }
+
+  var lines = List.filled_by(tonight.trains.size, at => train_line(tomorrow, tonight, at))
+  for at, trip in tomorrow {
+    invariant lines.size
+      == tonight.trains.size
+        + range_list(0, at).count(done => times_held(tonight.first_trips, done) == 0)
+    invariant every line in lines { line.size == stabling_header.size }
+    invariant every train in 0..tonight.trains.size {
+      says_stabled(lines[train], tomorrow, tonight, train)
+    }
+
+    invariant every done in 0..at {
+      tonight.first_trips.has(done) or lines.any(line => says_no_train(line, tomorrow[done]))
+    }
+
     if tonight.train_for(at) is none {
-      out.write_row(["", "", trip.from, "", "", "", trip.number, "uncovered"])
+      lines.push(["", "", trip.from, "", "", "", trip.number, "uncovered"])
     }
   }
 
-  out.take_text()
+  lines
 }
 
-fn write_header(edit out: csv.Writer, columns: Str) {
-  for column in columns.words() { out.write_cell(column) }
-  out.end_row()
+fn train_line(tomorrow: [Trip], tonight: Night, at: Size) -> Line {
+  require at < tonight.trains.size
+  claim says_stabled(result, tomorrow, tonight, at)
+
+  stabled = tonight.trains[at]
+  is_ok = tonight.has_siding(at) and stabled.inspection is not :missed
+  [
+    stabled.train.name,
+    "{stabled.train.cars}",
+    stabled.station,
+    stabled.km.text(),
+    if tonight.has_siding(at) { "yes" } else { "no" },
+    wording.inspection(stabled.inspection),
+    if tonight.first_trips[at] is some(trip) { tomorrow[trip].number } else { "" },
+    if is_ok { "ok" } else { "problem" },
+  ]
 }
 
 // Whether a CSV reader finds just these cells in the text, apart from a ' that stops a formula.
