@@ -20,6 +20,10 @@ pub type App {
   claim every other: Cell {
     @meetings.offers.has(other) == exchange.is_allowed(@review.plan, @cursor, other)
   }
+  // Main saves when the count moves, so no change to the plan may go uncounted.
+  claim every method {
+    @changes > old @changes or (@changes == old @changes and identical(@review, old @review))
+  }
 
 pub fn App.new(take plan: Plan) -> App {
   cursor = Cell { train: 0, column: 0 }

@@ -3,6 +3,7 @@ import extra/tui
 import server/scenarios {
   HostProcess, becomes_true, power_loss, read_file, set_disk_fault, start_command, write_file,
 }
+import ./desk as desks { Desk, all_covered, delete, down, right, up }
 import ./main
 import ./small_day
 
@@ -66,6 +67,50 @@ test "a failed save is shown until a later one works" with scenarios {
     set_disk_fault(:ok)
     expect becomes_true(3s, () => not screen(app).contains("NOT SAVED"))
     expect read_file("day/links.csv") == "train,trip\nR1,101\n"
+  })
+}
+
+table Step   | keys: Text {
+  move_up    | up
+  move_down  | down
+  move_right | right
+  remove     | delete
+  take_101   | "101\ry"
+  take_202   | "202\ry"
+  exchange   | "X\r"
+  undo       | "z"
+  redo       | "Z"
+}
+
+type Steps = List<(Step, Bool)> where it.size <= 10
+
+test "after any change, the file has the plan or the screen says that it hasn't" (steps: Steps)
+    with scenarios {
+  scenarios.run(main.main, autostart: false, () => {
+    // The desk gets the same keys, to say which plan is on the screen.
+    var desk = Desk.new(all_covered)
+    write_day()
+    write_file("day/links.csv", links_file.text(desk.screen.app.review.plan))
+    app = open("0 uncovered")
+    for (step, is_disk_full) in steps {
+      set_disk_fault(if is_disk_full { :full } else { :ok })
+      _ = desk.press(step.keys)
+      app.type_text(step.keys)
+      scenarios.wait(100ms)
+      expect screen(app).contains(" {desk.screen.app.review.uncovered.size} uncovered")
+      expect screen(app).contains("NOT SAVED")
+        or read_file("day/links.csv") == links_file.text(desk.screen.app.review.plan)
+    }
+
+    set_disk_fault(:ok)
+    expect becomes_true(3s, () => not screen(app).contains("NOT SAVED"))
+    press(app, "e", "Wrote workings.csv")
+    power_loss()
+    scenarios.main_host().start()
+    shown = desk.screen.app.review.plan
+    expect read_file("day/links.csv") == links_file.text(shown)
+    expect read_file("day/workings.csv") == export.workings(shown)
+    expect read_file("day/stabling.csv") == export.stabling(shown)
   })
 }
 
