@@ -44,3 +44,9 @@ test "all of a trip's faults are given" {
   expect faults(Train { ..train(), limit_km: 1000 }, [trip("101")], trip("301"))
     == [:wrong_station("CSMT"), :no_time_to_turn(-70), :wrong_length, :over_limit(6.4)]
 }
+
+test "a trip fits before the next one only with time to turn for that" {
+  next = trip("102")
+  expect fits(train(), [next], 0, Trip { ..trip("101"), arrives: next.departs - 5 })
+  expect not fits(train(), [next], 0, Trip { ..trip("101"), arrives: next.departs - 4 })
+}

@@ -23,6 +23,11 @@ test "the stabling gives each train's night, and the departures that have no tra
     """
 }
 
+test "a booked train is ok, and its distance is the one before the inspection" {
+  expect stabling(small_day.plan("101 202 | 201 102 | 301 302")).lines()[1]
+    == "R1,12,KYN,1006.40,yes,booked,101,ok"
+}
+
 type TrainId = Size where it < 3
 
 test "every trip is exported once, with its train or as uncovered" (workers: [TrainId?; 6]) {

@@ -50,6 +50,12 @@ test "the page has each station's counts and every problem, on any day" (drawn: 
   expect screen.lines().filter(line => line.starts_with("! ")).join("\n")
     == problems.map(problem => "! {wording.problem(day, tonight, problem)}").join("\n")
 
+  for at, train in day.trains {
+    line = screen.lines().first_where(text => text.starts_with(train.name)) else panic("it's lost")
+    expect line.contains("no siding") == problems.has(:no_siding(at))
+    expect line.contains("inspection missed") == problems.has(:not_inspected(at))
+  }
+
   for station in day.stations {
     var stabled = List<Bool>(), inspected = List<Bool>(), started = List<Bool>()
     for at, train in tonight.trains {
