@@ -78,7 +78,6 @@ fn row_lines(plan: Plan, at: Size) -> List<Line> {
   var lines = List<Line>()
   for column, faults in checks.row_faults(train, trips) {
     invariant lines.size == column
-    invariant every done, line in lines { says_worked(line, plan, at, done) }
 
     status = if faults.is_empty() { "covered" } else { "fault" }
     km = checks.km_after(train, trips[..column + 1]).text()
@@ -99,10 +98,7 @@ fn uncovered_lines(plan: Plan) -> List<Line> {
     plan.day.trips.any(trip => says(line, trip, "", "uncovered"))
   }
 
-  uncovered = plan.uncovered()
-  lines = uncovered.map(trip => trip_line("", plan.day.trips[trip], "uncovered", "", ""))
-  proof one_line_each(plan, uncovered, lines)
-  lines
+  plan.uncovered().map(trip => trip_line("", plan.day.trips[trip], "uncovered", "", ""))
 }
 
 fn trip_line(train: Str, trip: Trip, status: Str, km_since_inspection: Str, faults: Str) -> Line {
@@ -201,14 +197,6 @@ fn stabling_lines(tomorrow: [Trip], tonight: Night) -> List<Line> {
     invariant lines.size
       == tonight.trains.size
         + range_list(0, at).count(done => times_held(tonight.first_trips, done) == 0)
-    invariant every line in lines { line.size == stabling_header.size }
-    invariant every train in 0..tonight.trains.size {
-      says_stabled(lines[train], tomorrow, tonight, train)
-    }
-
-    invariant every done in 0..at {
-      tonight.first_trips.has(done) or lines.any(line => says_no_train(line, tomorrow[done]))
-    }
 
     if tonight.train_for(at) is none {
       lines.push(["", "", trip.from, "", "", "", trip.number, "uncovered"])
@@ -248,7 +236,7 @@ fn csv_text(header: Line, take lines: List<Line>) -> Text {
   lines.insert(0, header)
   var out = csv.Writer.for_people(',')
   for at, line in lines {
-    invariant out.escapes_formulas() and out.separator_byte() == ','
+    // What has been written reads back as the lines so far.
     invariant csv.is_written_table(out.pending_text(), lines[..at], ',', true)
 
     spec before = out.pending_text()

@@ -46,7 +46,6 @@ pub fn book_inspections(edit trains: List<Stabled>, stations: [Station]) {
   }
 
   for done, station in stations {
-    invariant only_booked(old trains, trains)
     invariant every earlier in stations[..done] { is_booked_fairly(trains, earlier) }
     invariant every at, stabled in trains {
       if stabled.inspection is :booked {

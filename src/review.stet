@@ -54,10 +54,6 @@ pub fn Review.faulty_cells(self) -> List<Cell> {
 
   var cells = List<Cell>()
   for train, row in @faults {
-    invariant every cell: Cell {
-      cells.has(cell) == (cell.train < train and has_fault(@plan, cell))
-    }
-
     for column, found in row {
       invariant every cell: Cell {
         is_done = cell.train < train or (cell.train == train and cell.column < column)

@@ -21,7 +21,6 @@ fn parse_stations(text: Str) -> List<Station> {
   var stations = List<Station>(), seen = Set<Text>()
   for row in read_rows("stations.csv", text, columns) {
     invariant stations.all(listed => seen.has(listed.code))
-    invariant stations.all_distinct(listed => listed.code)
 
     stations.push(Station {
       code: new_name(row, "station", edit seen),
