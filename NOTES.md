@@ -19,8 +19,10 @@
 4. An exchange swaps the rest of those two rows, changes nothing else, and never gives a sound trip
    a fault.
 5. The night never looks better than it is. A siding holds one train that fits it, and a first
-   departure counts as covered only if a suitable train of its own is standing there.
+   departure counts as covered only if a suitable train of its own is standing there. A station
+   stables and inspects only trains that end there, and no more than stations.csv allows.
 6. A change that the screen shows is saved, or the screen says that it isn't.
+7. The screens and the exports say what the checks find for the current plan.
 
 ## Other rules that a user would notice
 - A row is always in order of departure, so a trip goes to its place in time, wherever the cursor is.
@@ -35,6 +37,8 @@
 - An inspection starts when the train arrives, and comes before the turnaround. It resets the
   distance for tomorrow's first trip. The train still needs a siding.
 - A train that misses its inspection may still take a first departure that's within its limit.
+- A train that has no siding may still be inspected and take a first departure. It stays listed as
+  a problem.
 - When there aren't enough, sidings go to trains in the order of trains.csv, and trains go to the
   earliest departures.
 - A mistake in any file stops the program from starting, and it names the line. That includes a line

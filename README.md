@@ -46,8 +46,13 @@ the uncovered ones last, and stabling.csv, with a line for every train and for e
 that has none.
 
 ## What's proved
-These are proved of the rules, for every timetable:
-- Each trip is in exactly one row, once, or else is listed once as uncovered.
+These are proved for every timetable that the program accepts.
+
+The day:
+- No station, train or trip is listed twice in its file, every station that's named is in
+  stations.csv, and a trip's turnaround is that of the station it leaves from.
+- Each trip is in exactly one row, once, or else is listed once as uncovered. A row is always in
+  order of departure.
 - A trip has a fault exactly when its train is at another station, has no time to turn, is the wrong
   length, or would pass its inspection limit.
 - An exchange is offered exactly when both trains are at the same station, at least one has a trip
@@ -55,19 +60,42 @@ These are proved of the rules, for every timetable:
   turn, its length suits every new trip, and its whole new day is within its limit.
 - An exchange swaps the rest of those two rows, touches no other, and never gives a sound trip a
   fault.
+
+The night:
 - A train spends the night where its row ends, and is due exactly when it has reached its `due_km`.
-- A siding is given at most one train, which is at its station and fits it. A train is given at most
-  one first departure, for which it's in the right place in time, with the length and distance left.
+- A station books no more inspections than it has places, and only for due trains that end there. A
+  due train misses out only if every place went to one with no more distance left. A booked train
+  waits that station's `inspection_minutes` from its latest arrival, and no other train waits.
+- A siding holds at most one train, which is at its station and fits it, and a train holds at most
+  one siding. For any length, a station stables no more trains of that length or more than it has
+  sidings for.
+- A first departure goes to at most one train, and a train gets at most one, for which it's in the
+  right place in time, with the length and distance left. None is left uncovered while such a train
+  stands spare.
 - Every train that was given no siding, every missed inspection, and every first departure that was
   given no train is listed as a problem.
 
+What you see and export:
+- The faults, uncovered trips, night, problems and `⇄` marks that the three pages are drawn from are
+  those of the current plan and cursor. Drawing them is only tested.
+- The text of workings.csv has one line for each trip. It names the trip's train and says `fault`
+  exactly when the trip has one, or else it says `uncovered`.
+- The text of stabling.csv has a line for each train, with its station, siding, inspection, first
+  departure and status in that night, and one for each first departure that has no train.
+
+The proofs start from the cells as they were read, and end before a screen is drawn or a file is
+written. They don't show that the program never panics or hangs. Indexes and arithmetic are checked
+at run time, and so is that the exchange which you pick is one that's allowed.
+
 These are only tested:
-- Counting out a station's sidings, booking its inspections, and the time that those take.
-- That as many trains and departures as possible get a siding or a train, which is compared with an
-  exhaustive search.
-- Which fault is named, the order of a row, and the trips that are suggested.
-- Reading the files, the screens and keys, undo, the exports, and saving, including a power cut, a
-  full disk and a second copy of the program.
+- That each cell of a file is read into the right field, and the messages for mistakes.
+- That as many trains and departures as possible get a siding or a train, and which go without.
+  That's compared with an exhaustive search.
+- Which fault is named, and the trips that are suggested.
+- The exports' other columns, such as times and distances, and the order of the workings.
+- The screens' text, the keys, an exchange's preview, and undo and redo. Colours aren't tested.
+- Saving and writing the exports, including a power cut, a full disk and a second copy of the
+  program.
 
 With 300 trains and 4,200 trips, a change takes about 15 ms, and `X` about half a second. `X` slows
 steeply beyond that: with 1,500 trains through one terminus, it takes over a minute.
