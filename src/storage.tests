@@ -70,6 +70,38 @@ test "a failed save is shown until a later one works" with scenarios {
   })
 }
 
+// How many of the machine's files have exactly this text.
+fn copies_of(text: Str) -> Size {
+  var copies: Size = 0
+  scenarios.main_host().edit_disk(disk => {
+    copies = disk.files.count((_, contents) => contents == text.bytes)
+  })
+
+  copies
+}
+
+test "links that were put back while the program runs aren't lost" with scenarios {
+  scenarios.run(main.main, autostart: false, () => {
+    write_day()
+    app = open("6 uncovered")
+    restored = "train,trip\nR2,201\nR2,202\n"
+    write_file("day/links.csv", restored)
+    press(app, "101\r", "5 uncovered")
+    expect read_file("day/links.csv") == "train,trip\nR1,101\n"
+    expect copies_of(restored) == 1
+  })
+}
+
+test "a column of notes in links.csv isn't lost" with scenarios {
+  scenarios.run(main.main, autostart: false, () => {
+    write_day()
+    with_notes = "train,trip,note\nR2,201,Ladies' special\n"
+    write_file("day/links.csv", with_notes)
+    press(open("5 uncovered"), "101\r", "4 uncovered")
+    expect copies_of(with_notes) == 1
+  })
+}
+
 table Step   | keys: Text {
   move_up    | up
   move_down  | down
