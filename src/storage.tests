@@ -146,6 +146,46 @@ test "after any change, the file has the plan or the screen says that it hasn't"
   })
 }
 
+table Edit | contents: Text {
+  relinked | "train,trip\nR2,201\n"
+  noted    | "train,trip,note\nR1,101,late\n"
+  garbled  | "train,tr"
+}
+
+type StepsWithEdits = List<(Edit?, Step, Bool)> where it.size <= 8
+
+test "what others write in links.csv stays in the folder, and the screen says if it has moved" (
+  steps: StepsWithEdits,
+) with scenarios {
+  scenarios.run(main.main, autostart: false, () => {
+    var desk = Desk.new(all_covered), written = List<Text>()
+    write_day()
+    write_file("day/links.csv", links_file.text(desk.screen.app.review.plan))
+    app = open("0 uncovered")
+    for (change, step, is_disk_full) in steps {
+      // Each edit is a different text, and none is made over another, which would lose it.
+      if change is some(made) and read_file("day/links.csv") != written.last() {
+        set_disk_fault(:ok)
+        written.push(made.contents + "\n".repeat(written.size + 1))
+        write_file("day/links.csv", written[written.size - 1])
+      }
+
+      set_disk_fault(if is_disk_full { :full } else { :ok })
+      _ = desk.press(step.keys)
+      app.type_text(step.keys)
+      scenarios.wait(100ms)
+    }
+
+    set_disk_fault(:ok)
+    expect becomes_true(3s, () => not screen(app).contains("NOT SAVED"))
+    is_last_in_place = read_file("day/links.csv") == written.last()
+    expect is_last_in_place
+      or read_file("day/links.csv") == links_file.text(desk.screen.app.review.plan)
+    expect written.all(text => copies_of(text) == 1)
+    expect screen(app).contains("is kept as") == (written.size > Int(is_last_in_place))
+  })
+}
+
 test "e exports the workings and the stabling" with scenarios {
   scenarios.run(main.main, autostart: false, () => {
     write_day()
