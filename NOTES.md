@@ -22,7 +22,8 @@
    departure counts as covered only if a suitable train of its own is standing there. A station
    stables and inspects only trains that end there, and no more than stations.csv allows.
 6. A change that the screen shows is saved, or the screen says that it isn't.
-7. The screens and the exports say what the checks find for the current plan.
+7. A save never loses what someone else has put in links.csv, unless they write during that save.
+8. The screens and the exports say what the checks find for the current plan.
 
 ## Other rules that a user would notice
 - A row is always in order of departure, so a trip goes to its place in time, wherever the cursor is.
@@ -43,7 +44,9 @@
   earliest departures.
 - A mistake in any file stops the program from starting, and it names the line. That includes a line
   of links.csv whose trip or train has left the timetable, so that no link is silently dropped.
-- The files are read once, at the start. An edit to links.csv while the program runs is saved over.
+- The files are loaded once, at the start, so an edit to links.csv while the program runs isn't
+  taken up. A copy is kept of any links.csv that isn't byte for byte what the program would write,
+  even if only its order or line endings differ. The warning stays up, and is repeated at the end.
 - Only one copy of the program can have a folder open.
 - A failed save is tried again every two seconds. If it still fails at the end, the links are
   printed, and the exit code is 1.

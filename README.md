@@ -41,9 +41,11 @@ You supply four UTF-8 CSV files. Columns may be in any order, and others are ign
 | trips.csv | `trip`, `from`, `departs`, `to`, `arrives`, `km`, `min_cars`, `max_cars`. After midnight, write 00:35 as `24:35` |
 | tomorrow.csv | The same columns, for just the first departures: the trips that each need a train to have spent the night there |
 
-Each change is saved at once in links.csv. `e` writes workings.csv, with a line for every trip and
-the uncovered ones last, and stabling.csv, with a line for every train and for each first departure
-that has none.
+Each change is saved at once in links.csv. If that file has been edited or replaced, or has columns
+of your own, it's first copied to links-replaced-1.csv (or -2, and so on), and the screen says so.
+
+`e` writes workings.csv, with a line for every trip and the uncovered ones last, and stabling.csv,
+with a line for every train and for each first departure that has none.
 
 ## What's proved
 These are proved for every timetable that the program accepts.
@@ -94,8 +96,8 @@ These are only tested:
 - Which fault is named, and the trips that are suggested.
 - The exports' other columns, such as times and distances, and the order of the workings.
 - The screens' text, the keys, an exchange's preview, and undo and redo. Colours aren't tested.
-- Saving and writing the exports, including a power cut, a full disk and a second copy of the
-  program.
+- Saving and writing the exports, including a power cut, a full disk, a second copy of the
+  program and edits to links.csv while it runs.
 
 With 300 trains and 4,200 trips, a change takes about 15 ms, and `X` about half a second. `X` slows
 steeply beyond that: with 1,500 trains through one terminus, it takes over a minute.

@@ -9,7 +9,7 @@ import terminal
 import extra/term_ui as ui
 import ./app { App }
 import ./links_file
-import ./storage
+import ./storage { Saver }
 import ./view { Screen }
 
 // Chains timetabled trips onto trains. FOLDER holds stations.csv, trains.csv, trips.csv and
@@ -23,14 +23,17 @@ const time_to_stop = 5s
 const save_retry_interval = 2s
 
 // `changes_tried` is the app's count of changes at the last attempt to save.
-type State { screen: Screen, changes_tried: Size = 0 }
+type State { screen: Screen, saver: Saver, changes_tried: Size = 0 }
 
 fn State.has_new_changes(self) -> Bool { @screen.app.changes != @changes_tried }
 
 fn State.save(edit self, folder: Path) {
   @changes_tried = @screen.app.changes
   @screen.save_error = none
-  storage.save(folder, @screen.app.review.plan) catch e { @screen.save_error = "{e}" }
+  @saver.save(folder, @screen.app.review.plan) catch e { @screen.save_error = "{e}" }
+  if @saver.last_copy is some(name) {
+    @screen.save_warning = "The {links_file.name} that was there before is kept as {name}."
+  }
 }
 
 fn State.export(edit self, folder: Path) {
@@ -75,7 +78,7 @@ pub fn main() -> u8 {
   folder = options.folder.path()
   _lock = storage.lock(folder) catch e { return report("{e}") }
   plan = storage.load(folder) catch e { return report("{e}") }
-  var state = State { screen: Screen { app: App.new(plan) } }
+  var state = State { saver: Saver.new(plan), screen: Screen { app: App.new(plan) } }
   exit_code: u8 = match run_on_screen(edit state, folder) {
     :quit => 0
     :interrupted => 130  // as a shell reports Ctrl-C
@@ -84,6 +87,10 @@ pub fn main() -> u8 {
   }
 
   if state.screen.save_error is not none { state.save(folder) }
+  if state.screen.save_warning is some(warning) {
+    Log.line("links: {system.unquoted_line(warning)}")
+  }
+
   if state.screen.save_error is some(reason) {
     Console.print(links_file.text(state.screen.app.review.plan).trim_end())
     return report("can't save {links_file.name}, so it's printed above: {reason}")

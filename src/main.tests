@@ -71,3 +71,16 @@ test "work that can't be saved is printed at the end" {
   Stdin.after(2s, "q")
   expect main() == 1 and Stdout.out.contains("train,trip\nR1,101\n")
 }
+
+test "a copy of links.csv takes a free name, which is repeated at the end" {
+  run_as_written()
+  Fs.files["day/links.csv"] = copy "train,trip,note\n".bytes
+  Fs.files["day/links-replaced-1.csv"] = copy "older".bytes
+  Stdin.after(1s, "101\r")
+  Stdin.after(2s, "q")
+  expect main() == 0
+  expect Log.lines
+    == ["links: The links.csv that was there before is kept as links-replaced-2.csv."]
+  expect Fs.files["day/links-replaced-1.csv"] == "older"
+  expect Fs.files["day/links-replaced-2.csv"] == "train,trip,note\n"
+}

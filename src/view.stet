@@ -28,6 +28,7 @@ pub data Screen {
   // The view has no files. Main does the saving and exporting, and these are how they talk.
   wants_export: Bool = false,
   save_error: Text? = none,
+  save_warning: Text? = none,
 }
 
 // This runs again after every key or timer, so it changes the state only inside a handler.
@@ -46,6 +47,7 @@ pub fn show(edit screen: Screen) {
 
   top_line(screen)
   if screen.save_error is some(reason) { ui.label("NOT SAVED: {reason}", style: styles.bad) }
+  if screen.save_warning is some(warning) { ui.label(warning, style: styles.warning) }
   match screen.page {
     :workings => workings(edit screen)
     :night => night(edit screen)
