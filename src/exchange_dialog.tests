@@ -1,5 +1,7 @@
 import ./desk as desks { Desk, all_covered, down, end, right }
 import ./drawn_day { DrawnDay }
+import ./small_day
+import ./timetable_files { Files }
 
 test "the grid marks where the train at the cursor can exchange" {
   var desk = Desk.new(all_covered)
@@ -65,4 +67,42 @@ test "any exchange brings the night that its preview showed" (drawn: DrawnDay, i
       expect screen.contains(shown) == (row != plan.rows[at])
     }
   }
+}
+
+// The screen's words on one line, so that a sentence can be found even if it wraps.
+fn unwrapped(screen: Str) -> Text {
+  screen.replace("│", " ").replace("┃", " ").words().list().join(" ")
+}
+
+test "the preview has all of a long list of changes" {
+  var day = small_day.day()
+  (day.trains[1].cars, day.trains[1].km) = (15, 900)
+  (day.stations[2].inspections, day.stations[2].sidings[0].count) = (0, 1)
+  for edit trip in day.trips { trip.max_cars = 15 }
+  var desk = Desk.on(small_day.plan_on(day, "101 102 | 201 202 | 301 302"), (80, 24))
+  screen = desk.press("{right}x")
+  expect screen.contains("Causes: R2 has no siding at TNA")
+  expect screen.contains("Causes: Tomorrow's 201 has no train at TNA for 05:30")
+  expect screen.contains("Solves: R2 is due, but can't be inspected at KYN")
+}
+
+fn with_full_names(text: Str) -> Text {
+  text
+    .replace("CSMT", "Chhatrapati Shivaji Maharaj Terminus")
+    .replace("TNA", "Thane Stabling Sidings")
+}
+
+test "a long station name doesn't hide the outcome" {
+  files = small_day.files()
+  day = timetable_files.parse(Files {
+    stations: with_full_names(files.stations),
+    trains: with_full_names(files.trains),
+    trips: with_full_names(files.trips),
+    tomorrow: with_full_names(files.tomorrow),
+  })
+
+  var desk = Desk.on(small_day.plan_on(day, all_covered), (80, 24))
+  screen = unwrapped(desk.press("{right}x"))
+  expect screen.contains("problems 1 → 0")
+  expect screen.contains("Sidings · 986.2 km · inspection missed · 201 at 05:30")
 }
