@@ -1,4 +1,4 @@
-import ./desk as desks { Desk, all_covered, down, end, right }
+import ./desk as desks { Desk, all_covered, down, end, page_down, right }
 import ./drawn_day { DrawnDay }
 import ./small_day
 import ./timetable_files { Files }
@@ -105,4 +105,33 @@ test "a long station name doesn't hide the outcome" {
   screen = unwrapped(desk.press("{right}x"))
   expect screen.contains("problems 1 → 0")
   expect screen.contains("Sidings · 986.2 km · inspection missed · 201 at 05:30")
+}
+
+fn problem_texts(desk: Desk) -> List<Text> {
+  review = desk.screen.app.review
+  review.problems.map(problem => wording.problem(review.plan.day.value, review.night, problem))
+}
+
+test "all that an exchange causes or solves, and every refusal, can be read before Enter" (
+  drawn: DrawnDay,
+  is_small: Bool,
+) {
+  plan = drawn.plan()
+  for train in 0..plan.rows.size {
+    var desk = Desk.on(plan, if is_small { (44, 18) } else { (80, 24) })
+    var seen = unwrapped(desk.press("{down.repeat(train)}x"))
+    for _ in 0..12 { seen.add(unwrapped(desk.press(page_down))) }
+
+    for (_, obstacle) in desk.screen.app.meetings.refused {
+      expect seen.contains(wording.fault(obstacle.train, obstacle.trip, obstacle.fault))
+    }
+
+    had = problem_texts(desk)
+    _ = desk.press("\r")
+    has = problem_texts(desk)
+    for problem in had + has {
+      expect seen.contains("Causes: {problem}") == not had.has(problem)
+      expect seen.contains("Solves: {problem}") == not has.has(problem)
+    }
+  }
 }
