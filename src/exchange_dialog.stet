@@ -10,8 +10,7 @@ import ./timetable { clock }
 import ./wording
 
 const shown_offers = 5
-const shown_changes = 4
-const shown_refusals = 3
+const scroll_rows = 4
 
 type Offer { own: Cell, other: Cell, problems_after: Size }
 
@@ -73,19 +72,15 @@ fn Chooser.select(edit self, plan: Plan, at: Size) {
 // Returns whether the dialog is finished.
 pub fn Chooser.show(edit self, edit app: App) -> Bool {
   var is_done = false
-  ui.dialog("exchange", copy @title, width: :fixed(80), () => {
-    if @offers.is_empty() { ui.label("No train can exchange with it.") } else { @show_offers(app) }
-    if not @refusals.is_empty() {
-      ui.separator()
-      ui.column(height: :at_most(shown_refusals), () => {
-        for refusal in @refusals { ui.label(refusal, style: styles.muted) }
-      })
-    }
 
-    ui.label(
-      if @offers.is_empty() { "Esc close" } else { "Enter exchange  ↑↓ pick  Esc cancel" },
-      style: styles.muted,
-    )
+  // The height is fixed, so that the offers don't jump as the preview changes.
+  height: ui.Length = :fixed(if @offers.is_empty() { 10 } else { 20 })
+  ui.dialog("exchange", copy @title, width: :fixed(80), height: height, () => {
+    if @offers.is_empty() { ui.label("No train can exchange with it.") } else { @show_offers(app) }
+    ui.separator()
+    @show_details(app)
+    keys = if @offers.is_empty() { "Esc close" } else { "Enter exchange  ↑↓ pick  Esc cancel" }
+    ui.label("{keys}  PgUp PgDn scroll", style: styles.muted)
     if ui.is_pressed(:escape) { is_done = true }
     if ui.is_pressed(:enter) {
       if @offers.get(@selected) is some(offer) { app.exchange(offer.own, offer.other) }
@@ -97,14 +92,34 @@ pub fn Chooser.show(edit self, edit app: App) -> Bool {
 }
 
 fn Chooser.show_offers(edit self, app: App) {
-  height: ui.Length = :fixed(min(@offers.size, shown_offers))
-  selected = ui.list("offers", @offers.size, @selected, height: height, at => {
-    ui.label(describe(app, @offers[at]))
+  selected = ui.list("offers", @offers.size, @selected, height: :at_most(shown_offers), at => {
+    ui.text(describe(app, @offers[at]))
   })
 
   if selected != @selected { @select(app.review.plan, selected) }
-  ui.separator()
-  if @preview is some(after) { show_preview(app, @offers[@selected], after.value) }
+}
+
+// The preview and the refusals can be of any length, so they wrap and scroll.
+fn Chooser.show_details(self, app: App) {
+  name = "details {@selected}"  // Each offer's details start at the top.
+  ui.intercept_keys(event => {
+    match event {
+      :key(:page_up, :plain) => ui.scroll_by(name, -scroll_rows)
+      :key(:page_down, :plain) => ui.scroll_by(name, scroll_rows)
+      else => return false
+    }
+
+    true
+  })
+
+  ui.scroll(name, takes_focus: false, () => {
+    if @preview is some(after) {
+      show_preview(app, @offers[@selected], after.value)
+      if not @refusals.is_empty() { ui.separator() }
+    }
+
+    for refusal in @refusals { ui.text(refusal, style: styles.muted) }
+  })
 }
 
 fn describe(app: App, offer: Offer) -> Text {
@@ -125,24 +140,22 @@ fn show_preview(app: App, offer: Offer, after: Preview) {
   (day, before) = (app.review.plan.day.value, app.review)
   for train in [offer.own.train, offer.other.train] {
     name = day.trains[train].name
-    ui.label("{name} now    {wording.night_of(day, before.night, train)}", style: styles.muted)
-    ui.label("{name} after  {wording.night_of(day, after.night, train)}")
+    ui.text("{name} now    {wording.night_of(day, before.night, train)}", style: styles.muted)
+    ui.text("{name} after  {wording.night_of(day, after.night, train)}")
   }
 
   // Problems are compared by their words, since those name the station too.
   had = before.problems.map(problem => wording.problem(day, before.night, problem))
   has = after.problems.map(problem => wording.problem(day, after.night, problem))
-  ui.column(height: :fixed(shown_changes), () => {
-    for problem in has.filter(text => not had.has(text)) {
-      ui.label("Causes: {problem}", style: styles.bad)
-    }
+  for problem in has.filter(text => not had.has(text)) {
+    ui.text("Causes: {problem}", style: styles.bad)
+  }
 
-    for problem in had.filter(text => not has.has(text)) {
-      ui.label("Solves: {problem}", style: styles.good)
-    }
+  for problem in had.filter(text => not has.has(text)) {
+    ui.text("Solves: {problem}", style: styles.good)
+  }
 
-    if had == has {
-      ui.label("It solves no problem tonight, and causes none.", style: styles.muted)
-    }
-  })
+  if had == has {
+    ui.text("It solves no problem tonight, and causes none.", style: styles.muted)
+  }
 }
