@@ -135,3 +135,15 @@ test "all that an exchange causes or solves, and every refusal, can be read befo
     }
   }
 }
+
+test "offers to hand over to one spare train at different stops can be told apart" {
+  var day = small_day.day()
+  day.trips[day.find_trip("302") else panic("the day has that trip")].from = "KYN"
+  day.trains[0].cars = 15
+  day.trains[0].km = 0
+  var desk = Desk.on(small_day.plan_on(day, "101 202 302 | |"))
+  offers = desk.press("X").lines().filter(line => line.contains("With R3"))
+  expect offers.size == 2
+  expect offers[0].contains("101 05:00") and offers[1].contains("302 23:50")
+  expect desk.press("\x1b{down}{down}").contains("Can exchange here with R1 │")
+}
