@@ -147,3 +147,25 @@ test "offers to hand over to one spare train at different stops can be told apar
   expect offers[0].contains("101 05:00") and offers[1].contains("302 23:50")
   expect desk.press("\x1b{down}{down}").contains("Can exchange here with R1 │")
 }
+
+// The first trip that a train has in one plan and not in the other.
+fn first_only_in(one: plan.Plan, other: plan.Plan, train: Size) -> Text {
+  at = one.rows[train].first_where(trip => not other.rows[train].has(trip)) else return "nothing"
+  "{one.day.trips[at].number} {clock(one.day.trips[at].departs)}"
+}
+
+type Pick = Size where it < shown_offers
+
+test "each offer names the trips from which the rows really change" (drawn: DrawnDay, pick: Pick) {
+  before = drawn.plan()
+  for train in 0..before.rows.size {
+    var desk = Desk.on(before)
+    screen = desk.press("{down.repeat(train)}X{down.repeat(pick)}")
+    offer = screen.lines().filter(line => line.contains("With R")).get(pick) else continue
+
+    _ = desk.press("\r")
+    after = desk.screen.app.review.plan
+    expect offer.contains("give {first_only_in(before, after, train)} ")
+    expect offer.contains("take {first_only_in(after, before, train)} ")
+  }
+}
