@@ -32,6 +32,8 @@
 - A train is taken to be where its previous trip ended, even if that trip has a fault.
 - A gap or a short turn further along a row doesn't stop an exchange. It moves with the trips, and
   stays marked.
+- An offer names the first trip that the train would give up and the first that it would take. The
+  offers that leave the fewest night problems come first.
 - A spare train, or one that has finished, can take over another's remaining trips.
 - A station's inspections go to the due trains with the least distance left before their limit, even
   if that makes one late for a first departure, which is then listed as a problem.

@@ -30,7 +30,8 @@ pub fn show(app: App) {
     }
 
     if not app.meetings.offers.is_empty() {
-      names = app.meetings.offers.map(other => copy review.plan.day.trains[other.train].name)
+      var names = app.meetings.offers.map(other => copy review.plan.day.trains[other.train].name)
+      names.dedup()
       ui.label("⇄ Can exchange here with {names.join(", ")}", style: styles.good)
     }
 

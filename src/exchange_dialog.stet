@@ -122,18 +122,19 @@ fn Chooser.show_details(self, app: App) {
   })
 }
 
+// Two trains may meet many times at one station, so an offer names the trips at which it's made.
 fn describe(app: App, offer: Offer) -> Text {
   plan = app.review.plan
-  (own, other) = (plan.trips_of(offer.own.train), plan.trips_of(offer.other.train))
-  station = checks.station_after(plan.day.trains[offer.own.train], own[..offer.own.column])
-  outcome = if other.get(offer.other.column) is some(next) {
-    "take its {next.number} at {clock(next.departs)}"
-  } else {
-    "hand over and stable"
-  }
+  trips = plan.trips_of(offer.own.train)
+  station = checks.station_after(plan.day.trains[offer.own.train], trips[..offer.own.column])
+  "With {plan.day.trains[offer.other.train].name} at {station.pad_end(4)}"
+    + "  give {trip_at(plan, offer.own).pad_end(11)}  take {trip_at(plan, offer.other).pad_end(11)}"
+    + "  problems {app.review.problems.size} → {offer.problems_after}"
+}
 
-  "With {plan.day.trains[offer.other.train].name} at {station.pad_end(4)}  {outcome.pad_end(24)}"
-    + "  night problems {app.review.problems.size} → {offer.problems_after}"
+fn trip_at(plan: Plan, cell: Cell) -> Text {
+  at = plan.rows[cell.train].get(cell.column) else return "nothing"
+  "{plan.day.trips[at].number} {clock(plan.day.trips[at].departs)}"
 }
 
 fn show_preview(app: App, offer: Offer, after: Preview) {

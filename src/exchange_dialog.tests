@@ -14,7 +14,7 @@ test "the grid marks where the train at the cursor can exchange" {
 test "an exchange is previewed, made and undone" {
   var desk = Desk.new(all_covered)
   screen = desk.press("{right}x")
-  expect screen.contains("With R2 at CSMT take its 202 at 06:45 night problems 1 → 0")
+  expect screen.contains("With R2 at CSMT give 102 06:40 take 202 06:45 problems 1 → 0")
   expect screen.contains("R1 now TNA · 986.2 km · inspection missed · 201 at 05:30")
   expect screen.contains("R1 after KYN · 1,006.4 km · inspection booked · 101 at 05:00")
   expect screen.contains("R2 after TNA · 166 km · 201 at 05:30")
@@ -41,8 +41,8 @@ test "X offers the whole row's exchanges with the best first, and the one that's
   screen = desk.press("X")
   offers = screen.lines().filter(line => line.contains("With R"))
   expect offers.size == 2
-  expect offers[0].contains("With R3 at KYN hand over and stable night problems 0 → 0")
-  expect offers[1].contains("night problems 0 → 1")
+  expect offers[0].contains("With R3 at KYN give 101 05:00 take nothing problems 0 → 0")
+  expect offers[1].contains("problems 0 → 1")
   expect desk.press(down).contains("Causes: R1 is due")
   _ = desk.press("\r")
   expect desk.rows() == "101 102 | 201 202 | " and desk.screen.app.cursor.column == 1
@@ -60,7 +60,7 @@ test "any exchange brings the night that its preview showed" (drawn: DrawnDay, i
     _ = desk.press("\r")
     after = desk.screen.app.review
     expect after.plan.rows[train] != plan.rows[train]
-    expect picked.contains("night problems {problems_before} → {after.problems.size} ")
+    expect picked.contains("problems {problems_before} → {after.problems.size} ")
     for at, row in after.plan.rows {
       shown =
         "{plan.day.trains[at].name} after {wording.night_of(plan.day.value, after.night, at)} │"
