@@ -88,6 +88,15 @@ pub fn row_faults(train: Train, trips: [Trip]) -> List<List<Fault>> {
 // may need another trip to get back to that one's station.
 pub fn fits(train: Train, trips: [Trip], column: Size, trip: Trip) -> Bool {
   require column <= trips.size
+  claim if result { can_work(train, trips[..column], trip) }
+
+  // A later trip that was sound doesn't lose its time to turn, or go past the limit.
+  claim every at in column..trips.size {
+    if result and can_work(train, trips[..at], trips[at]) {
+      worked = trips[..column] + [trip] + trips[column..at]
+      has_turned(worked, trips[at]) and is_within_limit(train, worked + [trips[at]])
+    }
+  }
 
   is_late = trips.get(column) is some(next) and next.departs - trip.arrives < next.turnaround
   not is_late and faults(train, trips[..column], trip).is_empty()
