@@ -28,6 +28,8 @@
 ## Other rules that a user would notice
 - A row is always in order of departure, so a trip goes to its place in time, wherever the cursor is.
 - Entering a trip that another train has moves it, after asking.
+- A trip is suggested for a train that can work it, is in time for its next trip, and then ends the
+  day within its limit. It may leave the train at the wrong station for that next trip.
 - The turnaround is that of the station that the trip leaves from. A day's first trip needs none.
 - A train is taken to be where its previous trip ended, even if that trip has a fault.
 - A gap or a short turn further along a row doesn't stop an exchange. It moves with the trips, and

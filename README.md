@@ -57,6 +57,8 @@ The day:
   order of departure.
 - A trip has a fault exactly when its train is at another station, has no time to turn, is the wrong
   length, or would pass its inspection limit.
+- A trip that's said to fit a place in a row has no fault there, and leaves each later trip that had
+  none with time to turn and within the limit.
 - An exchange is offered exactly when both trains are at the same station, at least one has a trip
   left, and each can take over from the other: its first new trip leaves from there after time to
   turn, its length suits every new trip, and its whole new day is within its limit.
@@ -93,7 +95,7 @@ These are only tested:
 - That each cell of a file is read into the right field, and the messages for mistakes.
 - That as many trains and departures as possible get a siding or a train, and which go without.
   That's compared with an exhaustive search.
-- Which fault is named, and the trips that are suggested.
+- Which fault is named, and that a trip which would fit is suggested.
 - The exports' other columns, such as times and distances, and the order of the workings.
 - The screens' text, the keys, an exchange's preview, and undo and redo. Colours aren't tested.
 - Saving and writing the exports, including a power cut, a full disk, a second copy of the

@@ -84,8 +84,8 @@ pub fn row_faults(train: Train, trips: [Trip]) -> List<List<Fault>> {
   List.filled_by(trips.size, at => faults(train, trips[..at], trips[at]))
 }
 
-// Whether the train could work a trip at this place in its row, and be in time for its next one. It
-// may need another trip to get back to that one's station.
+// Whether the train could work a trip at this place in its row, be in time for its next one, and
+// end the day within its limit. It may need another trip to get back to the next one's station.
 pub fn fits(train: Train, trips: [Trip], column: Size, trip: Trip) -> Bool {
   require column <= trips.size
   claim if result { can_work(train, trips[..column], trip) }
@@ -99,5 +99,6 @@ pub fn fits(train: Train, trips: [Trip], column: Size, trip: Trip) -> Bool {
   }
 
   is_late = trips.get(column) is some(next) and next.departs - trip.arrives < next.turnaround
-  not is_late and faults(train, trips[..column], trip).is_empty()
+  has_distance = km_after(train, trips) + trip.km <= train.limit_km
+  not is_late and has_distance and faults(train, trips[..column], trip).is_empty()
 }

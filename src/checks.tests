@@ -50,3 +50,8 @@ test "a trip fits before the next one only with time to turn for that" {
   expect fits(train(), [next], 0, Trip { ..trip("101"), arrives: next.departs - 5 })
   expect not fits(train(), [next], 0, Trip { ..trip("101"), arrives: next.departs - 4 })
 }
+
+test "a trip fits if the whole day then ends at the limit, but not past it" {
+  expect fits(Train { ..train(), limit_km: 986.2 }, [trip("102")], 0, trip("101"))
+  expect not fits(Train { ..train(), limit_km: 986.19 }, [trip("102")], 0, trip("101"))
+}
