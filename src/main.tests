@@ -84,3 +84,10 @@ test "a copy of links.csv takes a free name, which is repeated at the end" {
   expect Fs.files["day/links-replaced-1.csv"] == "older"
   expect Fs.files["day/links-replaced-2.csv"] == "train,trip,note\n"
 }
+
+test "a letter that isn't UTF-8 is reported with its line" {
+  run_as_written()
+  Fs.files["day/trips.csv"] =
+    Fs.files["day/trips.csv"].replace("201,", concat(["201", [0xa0], ","]))
+  expect main() == 1 and Log.lines[0].starts_with("links: trips.csv, line 4: ")
+}
