@@ -91,3 +91,20 @@ test "a letter that isn't UTF-8 is reported with its line" {
     Fs.files["day/trips.csv"].replace("201,", concat(["201", [0xa0], ","]))
   expect main() == 1 and Log.lines[0].starts_with("links: trips.csv, line 4: ")
 }
+
+test "a stray byte anywhere in any file is reported with that file and line" (
+  place: u16,
+  stray: u8,
+) {
+  run_as_written()
+  Fs.files["day/links.csv"] = copy "train,trip\r\n\r\nR1,101\r\n".bytes
+  name = each("stations.csv", "trains.csv", "trips.csv", "tomorrow.csv", "links.csv")
+  var contents = copy Fs.files["day/{name}"]
+  at = place % (contents.size + 1)
+  line = contents[..at].split('\n').count()
+
+  // Among ASCII, no byte with its top bit set is UTF-8.
+  contents.insert(at, stray | 0x80)
+  Fs.files["day/{name}"] = contents
+  expect main() == 1 and Log.lines[0].starts_with("links: {name}, line {line}: ")
+}
