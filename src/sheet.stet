@@ -7,6 +7,15 @@ pub BadFile is Shown {
   fn text(self) -> Text { "{@file}, line {@line}: {@reason}" }
 }
 
+pub fn decode(file: Str, contents: [u8]) -> Text {
+  if contents.find_invalid_utf8() is some(at) {
+    line = 1 + contents[..at].count(byte => byte == '\n')
+    fail BadFile { file, line, reason: "it isn't UTF-8 text (save the file as CSV UTF-8)" }
+  }
+
+  contents.utf8() else panic("no byte is invalid")
+}
+
 pub type Row { file: Text, line: Size, cells: Map<Text, Text> }
 
 // Returns the rows below the header. It leaves out rows of empty cells, which spreadsheets add.

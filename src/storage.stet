@@ -3,6 +3,7 @@ import io
 import ./export
 import ./links_file
 import ./plan { Plan }
+import ./sheet
 import ./timetable_files { Files }
 
 pub data InUse {}
@@ -18,18 +19,20 @@ pub fn lock(folder: Path) -> io.Lock {
 
 pub fn load(folder: Path) -> Plan {
   day = timetable_files.parse(Files {
-    stations: io.read_text("{folder}/stations.csv"),
-    trains: io.read_text("{folder}/trains.csv"),
-    trips: io.read_text("{folder}/trips.csv"),
-    tomorrow: io.read_text("{folder}/tomorrow.csv"),
+    stations: read_sheet(folder, "stations.csv"),
+    trains: read_sheet(folder, "trains.csv"),
+    trips: read_sheet(folder, "trips.csv"),
+    tomorrow: read_sheet(folder, "tomorrow.csv"),
   })
 
-  links = io.read_text("{folder}/{links_file.name}") catch io.Error { reason: :missing, .. } {
+  links = read_sheet(folder, links_file.name) catch io.Error { reason: :missing, .. } {
     return Plan.new(day)
   }
 
   links_file.parse(day, links)
 }
+
+fn read_sheet(folder: Path, name: Str) -> Text { sheet.decode(name, io.read("{folder}/{name}")) }
 
 // Saves plans in links.csv, and loses nothing that someone else has put there.
 pub type Saver {
