@@ -9,6 +9,14 @@
   limit. Nothing else about a train, such as air conditioning, is looked at.
 - **Should an exchange that spoils the night be offered?** It is, with the problems that it would
   cause, since the spec's three conditions are all about the day.
+- **Should a train with no siding, or one that missed its inspection, take a first departure?** It
+  may, within its limit, and even while a train with no problem stands spare beside it. It stays
+  listed as a problem. The sound train could be preferred, or the other ruled out.
+- **Who gets a station's inspections?** The due trains with the least distance left before their
+  limit, even one that has no siding, or that the inspection makes late for a first departure. Each
+  is listed as a problem, though another choice might have left fewer.
+- **Does a gap or a short turn further along a row stop an exchange?** No. It moves with the trips
+  and stays marked, but the preview doesn't mention it.
 
 ## Rules that must always hold
 1. Each trip is worked by one train or listed as uncovered: never twice, and never neither.
@@ -32,18 +40,11 @@
   day within its limit. It may leave the train at the wrong station for that next trip.
 - The turnaround is that of the station that the trip leaves from. A day's first trip needs none.
 - A train is taken to be where its previous trip ended, even if that trip has a fault.
-- A gap or a short turn further along a row doesn't stop an exchange. It moves with the trips, and
-  stays marked.
 - An offer names the first trip that the train would give up and the first that it would take. The
   offers that leave the fewest night problems come first.
 - A spare train, or one that has finished, can take over another's remaining trips.
-- A station's inspections go to the due trains with the least distance left before their limit, even
-  if that makes one late for a first departure, which is then listed as a problem.
 - An inspection starts when the train arrives, and comes before the turnaround. It resets the
   distance for tomorrow's first trip. The train still needs a siding.
-- A train that misses its inspection may still take a first departure that's within its limit.
-- A train that has no siding may still be inspected and take a first departure. It stays listed as
-  a problem.
 - When there aren't enough, sidings go to trains in the order of trains.csv, and trains go to the
   earliest departures.
 - A mistake in any file stops the program from starting, and it names the line. That includes a line
@@ -52,7 +53,10 @@
   taken up. A copy is kept of any links.csv that isn't byte for byte what the program would write,
   even if only its order or line endings differ. The warning stays up, and is repeated at the end.
 - Only one copy of the program can have a folder open.
+- A symbolic link that leads out of the folder isn't read, and a links.csv that's a symbolic link
+  can't be saved. Each gives "access is denied".
 - A failed save is tried again every two seconds. If it still fails at the end, the links are
   printed, and the exit code is 1.
-- An export replaces the last one, and isn't refused for faults or uncovered trips.
+- An export replaces the last one, and isn't refused for faults or uncovered trips. If it fails
+  halfway, a new workings.csv may be left beside the old stabling.csv.
 - Undo goes back as far as when the program started.

@@ -75,7 +75,7 @@ The night:
   sidings for.
 - A first departure goes to at most one train, and a train gets at most one, for which it's in the
   right place in time, with the length and distance left. None is left uncovered while such a train
-  stands spare.
+  stands spare. The train may be one that has no siding or missed its inspection.
 - Every train that was given no siding, every missed inspection, and every first departure that was
   given no train is listed as a problem.
 
