@@ -1,4 +1,6 @@
 // These tests run the real main on a simulated machine, to see what reaches the disk.
+import file_details
+import io
 import extra/tui
 import server/scenarios {
   HostProcess, becomes_true, power_loss, read_file, set_disk_fault, start_command, write_file,
@@ -192,5 +194,32 @@ test "e exports the workings and the stabling" with scenarios {
     press(open("6 uncovered"), "101\re", "with 5 uncovered trips and 0 faults.")
     expect read_file("day/workings.csv") == export.workings(small_day.plan("101"))
     expect read_file("day/stabling.csv") == export.stabling(small_day.plan("101"))
+  })
+}
+
+const sample = embed "../sample/"
+
+fn write_sample() {
+  for (name, contents) in sample { write_file("day/{name}", contents) }
+}
+
+fn make_link(name: Str, target: Str) {
+  file_details.make_symlink_below(io.Folder.open_to_edit("day"), name, target)
+}
+
+test "an export file that's a symbolic link stops the whole export" with scenarios {
+  (link, target, other) = each(
+    ("workings.csv", "trips.csv", "stabling.csv"),
+    ("stabling.csv", "links.csv", "workings.csv"),
+    ("stabling.csv", "missing.csv", "workings.csv"),
+  )
+
+  scenarios.run(main.main, autostart: false, () => {
+    write_sample()
+    scenarios.main_host().run_function(() => make_link(link, target))
+
+    before = read_file("day/{target}")
+    press(open("2 uncovered"), "e", "The export failed: {link} is a symbolic link")
+    expect read_file("day/{target}") == before and read_file("day/{other}") is none
   })
 }
