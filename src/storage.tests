@@ -1,6 +1,7 @@
 // These tests run the real main on a simulated machine, to see what reaches the disk.
 import file_details
 import io
+import system { FakeDisk }
 import extra/tui
 import server/scenarios {
   HostProcess, becomes_true, power_loss, read_file, set_disk_fault, start_command, write_file,
@@ -222,4 +223,67 @@ test "an export file that's a symbolic link stops the whole export" with scenari
     press(open("2 uncovered"), "e", "The export failed: {link} is a symbolic link")
     expect read_file("day/{target}") == before and read_file("day/{other}") is none
   })
+}
+
+table Name | file: Text {
+  workings | "workings.csv"
+  stabling | "stabling.csv"
+  links    | "links.csv"
+  stations | "stations.csv"
+  trains   | "trains.csv"
+  trips    | "trips.csv"
+  tomorrow | "tomorrow.csv"
+  other    | "other.csv"
+}
+
+const exported: List<Name> = [:workings, :stabling]
+
+// Each symbolic link, with its target. The name that they lead to may have no file.
+type Links = Map<Name, Name> where it.size <= 3
+
+// Returns none if the links go round in a circle.
+fn end_of(links: Links, start: Name) -> Name? {
+  var name = start
+  for _ in 0..=links.size { name = links.get(name) else return name }
+  none
+}
+
+// What's read under this name, or why nothing is.
+fn text_at(name: Name) -> Text {
+  io.read_text("day/{name.file}") catch e { "{e.reason}" }
+}
+
+test "whatever the folder's links, an export changes nothing but its own two files" (
+  links: Links,
+  is_there: [Bool; 8],
+) with Fs, Disk, FileInfo, FileControl = FakeDisk.new() {
+  run_as_written()
+  io.make_folders("day")
+  for name in Name.all {
+    if links.get(name) is some(target) {
+      make_link(name.file, target.file)
+    } else if is_there[Int(name)] {
+      io.save("day/{name.file}", "the old {name.file}")
+    }
+  }
+
+  before = Name.all.map(name => text_at(name))
+  plan = small_day.plan(all_covered)
+  var is_refused = false
+  save_exports("day", plan) catch _ { is_refused = true }
+
+  inputs = Name.all.filter(name => not exported.has(name) and name != :other)
+  for name in if is_refused { copy Name.all[..] } else { copy inputs } {
+    expect text_at(name) == before[Int(name)]
+  }
+
+  // Links that can do no harm don't get in the way.
+  is_safe = not exported.any(name => links.has(name))
+    and inputs.all(name => end_of(links, name) is some(end) and not exported.has(end))
+  expect is_refused != is_safe
+  if is_safe {
+    expect text_at(:workings) == export.workings(plan)
+    expect text_at(:stabling) == export.stabling(plan)
+    if not links.has(:other) { expect text_at(:other) == before[Int(Name.other)] }
+  }
 }
