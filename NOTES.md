@@ -32,6 +32,7 @@
 6. A change that the screen shows is saved, or the screen says that it isn't.
 7. A save never loses what someone else has put in links.csv, unless they write during that save.
 8. The screens and the exports say what the checks find for the current plan.
+9. An export never changes the four timetable files or links.csv.
 
 ## Other rules that a user would notice
 - A row is always in order of departure, so a trip goes to its place in time, wherever the cursor is.
@@ -59,4 +60,7 @@
   printed, and the exit code is 1.
 - An export replaces the last one, and isn't refused for faults or uncovered trips. If it fails
   halfway, a new workings.csv may be left beside the old stabling.csv.
+- An export writes nothing if either of its files is a symbolic link, even a dangling one. Nor does
+  it if a timetable file or links.csv is a link that leads to one of them, or can't be followed. The
+  notice names the link.
 - Undo goes back as far as when the program started.

@@ -1,5 +1,7 @@
 // The day's folder. This is the only module that touches files.
+import file_details
 import io
+import system
 import ./export
 import ./links_file
 import ./plan { Plan }
@@ -73,7 +75,61 @@ fn read_if_there(path: Path) -> List<u8>? {
   io.read(path) catch io.Error { reason: :missing, .. } { return none }
 }
 
+const inputs: List<Text> = [
+  "stations.csv",
+  "trains.csv",
+  "trips.csv",
+  "tomorrow.csv",
+  links_file.name,
+]
+
+const workings_name = "workings.csv"
+const stabling_name = "stabling.csv"
+
+// A symbolic link through which an export could change another file.
+pub type UnsafeLink =
+  | is_export(name: Text)
+  | leads_to_export(name: Text, target: Text)
+  | cannot_follow(name: Text, reason: system.FsError)
+
+pub UnsafeLink is Shown {
+  fn text(self) -> Text {
+    match self {
+      :is_export(name) => "{name} is a symbolic link."
+      :leads_to_export(name, target) => "{name} is a symbolic link to {target}."
+      :cannot_follow(name, reason) => "can't tell where {name} leads: {reason}"
+    }
+  }
+}
+
 pub fn save_exports(folder: Path, plan: Plan) {
-  io.save("{folder}/workings.csv", export.workings(plan))
-  io.save("{folder}/stabling.csv", export.stabling(plan))
+  refuse_unsafe_links(folder)
+
+  // A Folder follows no link, not even one that's been made since that check.
+  opened = io.Folder.open_to_edit(folder)
+  opened.save(workings_name, export.workings(plan))
+  opened.save(stabling_name, export.stabling(plan))
+}
+
+fn refuse_unsafe_links(folder: Path) {
+  exports = [workings_name, stabling_name]
+  for name in exports {
+    if file_details.metadata("{folder}/{name}", follow: false)?.kind == :link {
+      fail UnsafeLink.is_export(name)
+    }
+  }
+
+  for name in inputs {
+    target = final_name(folder, name) catch e { fail UnsafeLink.cannot_follow(name, e.reason) }
+
+    // Some disks ignore the case of a name.
+    if exports.has(target.lower_ascii()) { fail UnsafeLink.leads_to_export(name, target) }
+  }
+}
+
+// Where a name in the folder leads after any symbolic links, even if there's no file there yet.
+fn final_name(folder: Path, name: Str) -> Text {
+  file_details.resolve_inside_text(folder, name, :follow) catch io.Error { reason: :missing, .. } {
+    final_name(folder, file_details.link_target("{folder}/{name}").utf8_lossy())
+  }
 }

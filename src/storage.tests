@@ -225,6 +225,21 @@ test "an export file that's a symbolic link stops the whole export" with scenari
   })
 }
 
+test "an export doesn't replace a file that the timetable is read from" with scenarios {
+  scenarios.run(main.main, autostart: false, () => {
+    write_sample()
+    trips = read_file("day/trips.csv")
+    scenarios.main_host().run_function(() => {
+      io.rename("day/trips.csv", "day/stabling.csv")
+      make_link("trips.csv", "stabling.csv")
+    })
+
+    app = open("2 uncovered")
+    press(app, "e", "The export failed: trips.csv is a symbolic link to stabling.csv.")
+    expect read_file("day/stabling.csv") == trips and read_file("day/workings.csv") is none
+  })
+}
+
 table Name | file: Text {
   workings | "workings.csv"
   stabling | "stabling.csv"

@@ -12,6 +12,7 @@ import subprocess
 import termios
 
 DOWN, RIGHT, END, DELETE = "\x1b[B", "\x1b[C", "\x1b[F", "\x1b[3~"
+SAMPLE = pathlib.Path(__file__).resolve().parent.parent / "sample"
 
 
 def run(folder, keys):
@@ -48,7 +49,7 @@ def rows(path):
 
 def check_sample():
     """Follows the walk through the sample in README.md."""
-    shutil.copytree(pathlib.Path(__file__).resolve().parent.parent / "sample", "day")
+    shutil.copytree(SAMPLE, "day")
     run("day", "e")
     assert [row["status"] for row in rows("day/workings.csv")].count("uncovered") == 2
     assert rows("day/stabling.csv")[0]["inspection"] == "missed"
@@ -60,6 +61,26 @@ def check_sample():
     stabling = rows("day/stabling.csv")
     assert all(row["status"] == "ok" for row in stabling)
     assert stabling[0]["inspection"] == "booked"
+
+
+def check_links():
+    """On a real disk, an export that meets a link writes nothing."""
+    for at, (link, target) in enumerate([
+        ("workings.csv", "trips.csv"),
+        ("stabling.csv", "links.csv"),
+        ("stabling.csv", "../outside.csv"),
+        ("links.csv", "workings.csv"),
+    ]):
+        folder = pathlib.Path(shutil.copytree(SAMPLE, f"linked-{at}"))
+        (folder / link).unlink(missing_ok=True)
+        (folder / link).symlink_to(target)
+
+        def contents():
+            return {path.name: path.exists() and path.read_bytes() for path in folder.iterdir()}
+
+        before = contents()
+        run(folder, "e")
+        assert contents() == before, (link, target)
 
 
 def write_large_day(folder, trains):
@@ -113,4 +134,5 @@ def check_large_day():
 
 if __name__ == "__main__":
     check_sample()
+    check_links()
     check_large_day()
