@@ -1,7 +1,9 @@
 import ./drawn_day { DrawnDay }
 import ./exhaustive
+import ./plain_day
 import ./small_day
 import ./timetable { Sidings }
+import ./wording
 
 // R1 ends at TNA and is due there. After the exchange at CSMT, it ends at KYN.
 const before_exchange = "101 102 | 201 202 | 301 302"
@@ -87,6 +89,34 @@ test "a first departure can't take a train past its limit, unless it was inspect
   expect problems_with(before_exchange, day => day.trains[0].limit_km = 1019.19)
     == [:not_inspected(0), :no_train(2)]
   expect problems_with(after_exchange, day => day.trains[0].limit_km = 1006.4).is_empty()
+}
+
+const two_departures: List<Text> = ["901,KYN,04:30,CSMT,05:30", "902,KYN,04:40,CSMT,05:40"]
+
+// Each train's first departure, and then the problems.
+fn morning(day: Timetable) -> List<Text> {
+  night = Night.new(Plan.new(day))
+  numbers =
+    night.first_trips.map(trip => if trip is some(at) { day.tomorrow[at].number } else { "-" })
+  [numbers.join(" ")] + night.problems(day).map(problem => wording.problem(day, night, problem))
+}
+
+test "a train with no siding isn't sent out ahead of a sound one" {
+  expect morning(plain_day.day("1x12", [(15, 100), (12, 100)]))
+    == ["- 901", "R1 has no siding at KYN"]
+}
+
+test "a train that missed its inspection is sent out only if it's needed" {
+  missed = "R1 is due, but can't be inspected at KYN"
+  expect morning(plain_day.day("2x12", [(12, 8540), (12, 100)])) == ["- 901", missed]
+  expect morning(plain_day.day("2x12", [(12, 8540), (12, 100)], tomorrow: two_departures))
+    == ["902 901", missed]
+}
+
+test "a sound train moves to another departure, so that an unsound one can stay" {
+  var day = plain_day.day("3x15", [(15, 100), (15, 8100), (12, 100)], tomorrow: two_departures)
+  day.tomorrow[1].min_cars = 15
+  expect morning(day) == ["902 - 901", "R2 is due, but can't be inspected at KYN"]
 }
 
 type Few = u16 where it < 4
