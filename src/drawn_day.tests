@@ -60,6 +60,14 @@ pub fn DrawnDay.plan(self) -> Plan {
   built
 }
 
+// The same day at one station, where all of the trains compete for sidings and departures.
+pub fn DrawnDay.crowded(take self) -> DrawnDay {
+  for edit train in @trains { train.starts_at = 0 }
+  for edit trip in @trips { (trip.0.from, trip.0.to) = (0, 0) }
+  for edit trip in @tomorrow { trip.from = 0 }
+  self
+}
+
 fn DrawnStation.station(self, code: Str) -> Station {
   Station {
     code,

@@ -23,3 +23,22 @@ fn all_fit(people: [Size], taken: [Size], places: Size, suits: fn(Size, Size) ->
 
   false
 }
+
+// The lowest total cost of any way to give all of `people` a place that isn't `taken`.
+pub fn least_cost(
+  people: [Size],
+  taken: [Size],
+  costs: [Int],
+  suits: fn(Size, Size) -> Bool,
+) -> Int? {
+  first = people.first() else return 0
+  var totals = List<Int>()
+  for place, cost in costs {
+    if not suits(first, place) or taken.has(place) { continue }
+    if least_cost(people[1..], taken + [place], costs, suits) is some(rest) {
+      totals.push(cost + rest)
+    }
+  }
+
+  totals.min()
+}

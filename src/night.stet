@@ -96,6 +96,18 @@ pub fn Night.new(plan: Plan) -> Night {
     }
   }
 
+  // No first departure goes to an unsound train while a sound train that could take it has none.
+  claim every train, first_trip in result.first_trips {
+    every spare, stabled in result.trains {
+      if first_trip is some(at)
+          and result.first_trips[spare] is none
+          and is_sound(result, spare)
+          and is_ready_for(stabled, plan.day.tomorrow[at]) {
+        is_sound(result, train)
+      }
+    }
+  }
+
   var trains = List.filled_by(plan.rows.size, train => stable(plan, train))
   inspections.book_inspections(edit trains, plan.day.stations)
   sidings = siding_space.list_sidings(plan.day.stations, trains)
@@ -137,6 +149,13 @@ fn stable(plan: Plan, at: Size) -> Stabled {
     km,
     inspection: if km >= train.due_km { :missed } else { :not_due },
   }
+}
+
+// A train is sound if it has a siding and hasn't missed an inspection.
+spec fn is_sound(night: Night, train: Int) -> Bool {
+  require 0 <= train < night.trains.size
+
+  times_held(night.occupants, train) > 0 and night.trains[train].inspection is not :missed
 }
 
 pub spec fn is_ready_for(stabled: Stabled, trip: Trip) -> Bool {

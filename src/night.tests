@@ -161,3 +161,24 @@ test "trains go to as many first departures as they can, the earliest first" (dr
 
   for at in 0..tomorrow.size { expect (night.train_for(at) is not none) == served.has(at) }
 }
+
+test "the first departures are covered with as few unsound trains as possible" (drawn: DrawnDay) {
+  plan = if each(false, true) { drawn.crowded().plan() } else { drawn.plan() }
+  (night, tomorrow) = (Night.new(plan), plan.day.tomorrow)
+  covered = exhaustive.served(tomorrow.size, night.trains.size, (at, train) => {
+    can_start(night.trains[train], tomorrow[at])
+  })
+
+  expect night.first_trips.filter_map(trip => trip).sorted() == covered
+
+  problems = night.problems(plan.day.value)
+  costs = List.filled_by(night.trains.size, train => {
+    Int(problems.has(:no_siding(train)) or problems.has(:not_inspected(train)))
+  })
+
+  fewest = exhaustive.least_cost(covered, [], costs, (at, train) => {
+    can_start(night.trains[train], tomorrow[at])
+  })
+
+  expect covered.sum(at => costs[night.train_for(at) else panic("it's covered")]) == fewest
+}
