@@ -9,9 +9,6 @@
   limit. Nothing else about a train, such as air conditioning, is looked at.
 - **Should an exchange that spoils the night be offered?** It is, with the problems that it would
   cause, since the spec's three conditions are all about the day.
-- **Should a train with no siding, or one that missed its inspection, take a first departure?** It
-  may, within its limit, and even while a train with no problem stands spare beside it. It stays
-  listed as a problem. The sound train could be preferred, or the other ruled out.
 - **Who gets a station's inspections?** The due trains with the least distance left before their
   limit, even one that has no siding, or that the inspection makes late for a first departure. Each
   is listed as a problem, though another choice might have left fewer.
@@ -33,6 +30,8 @@
 7. A save never loses what someone else has put in links.csv, unless they write during that save.
 8. The screens and the exports say what the checks find for the current plan.
 9. An export never changes the four timetable files or links.csv.
+10. No first departure goes to an unsound train while a sound train that could take it has none. A
+    train is sound if it has a siding and hasn't missed an inspection.
 
 ## Other rules that a user would notice
 - A row is always in order of departure, so a trip goes to its place in time, wherever the cursor is.
@@ -46,8 +45,11 @@
 - A spare train, or one that has finished, can take over another's remaining trips.
 - An inspection starts when the train arrives, and comes before the turnaround. It resets the
   distance for tomorrow's first trip. The train still needs a siding.
-- When there aren't enough, sidings go to trains in the order of trains.csv, and trains go to the
-  earliest departures.
+- When there aren't enough, sidings go to trains in the order of trains.csv.
+- As many first departures are covered as can be, the earliest first, with as few unsound trains as
+  possible, even if that moves a sound train to another departure. An unsound train still takes one
+  that needs it, within its limit, and stays listed as a problem. The same plan always gives the
+  same night.
 - A mistake in any file stops the program from starting, and it names the line. That includes a line
   of links.csv whose trip or train has left the timetable, so that no link is silently dropped.
 - The files are loaded once, at the start, so an edit to links.csv while the program runs isn't

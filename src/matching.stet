@@ -5,7 +5,13 @@ pub spec fn times_held(holders: [Size?], who: Int) -> Int {
 }
 
 // Returns who holds each place. As many as possible get one, and the earlier are served first.
-pub fn share_out(wanting: Size, places: Size, suits: fn(Size, Size) -> Bool) -> List<Size?> {
+// Between them they hold as few places as they can that aren't preferred.
+pub fn share_out(
+  wanting: Size,
+  places: Size,
+  suits: fn(Size, Size) -> Bool,
+  is_preferred: fn(Size) -> Bool,
+) -> List<Size?> {
   claim result.size == places
   claim every place, holder in result {
     if holder is some(who) { who < wanting and suits(who, place) }
@@ -20,8 +26,21 @@ pub fn share_out(wanting: Size, places: Size, suits: fn(Size, Size) -> Bool) -> 
     }
   }
 
-  var holders = List<Size?>.filled(places, none), tried = List.filled(places, false)
+  // Nobody makes do with another place while a preferred one that suits them is free.
+  claim every place, holder in result {
+    every free, other in result {
+      if holder is some(who) and other is none and is_preferred(free) and suits(who, free) {
+        is_preferred(place)
+      }
+    }
+  }
+
+  // Each looks first for a way to a free place that's preferred, and only then for a way to any. If
+  // a search fails, the places that it tried are dead ends for every later search of its kind.
+  var holders = List<Size?>.filled(places, none), dead_ends = List.filled(places, false)
+  var passed_over = List.filled_by(places, place => not is_preferred(place))
   for who in 0..wanting {
+    invariant every place, holder in holders { holder is not none or not dead_ends[place] }
     invariant every other in 0..wanting { times_held(holders, other) <= Int(other < who) }
     invariant every other in 0..who {
       every place, holder in holders {
@@ -29,8 +48,10 @@ pub fn share_out(wanting: Size, places: Size, suits: fn(Size, Size) -> Bool) -> 
       }
     }
 
-    // A search that fails moves nobody, so the places that it tried are still dead ends.
-    if seat(who, wanting, edit holders, edit tried, suits) { tried = List.filled(places, false) }
+    var tried = copy passed_over
+    if seat(who, wanting, edit holders, edit tried, suits, is_preferred) { continue }
+    passed_over = replace(edit tried, dead_ends)
+    if not seat(who, wanting, edit holders, edit tried, suits, is_preferred) { dead_ends = tried }
   }
 
   holders
@@ -43,6 +64,7 @@ fn seat(
   edit holders: List<Size?>,
   edit tried: List<Bool>,
   suits: fn(Size, Size) -> Bool,
+  is_preferred: fn(Size) -> Bool,
 ) -> Bool {
   proved require who < wanting and tried.size == holders.size
   proved require every place, holder in holders {
@@ -62,7 +84,18 @@ fn seat(
   claim result or holders == old holders
   claim every place, holder in holders {
     if holder is none {
-      (old holders)[place] is none and (result or not suits(who, place))
+      (old holders)[place] is none
+        and tried[place] == (old tried)[place]
+        and (result or tried[place] or not suits(who, place))
+    }
+  }
+
+  // Whoever moves to a place that isn't preferred has no free one that is.
+  claim every place, holder in holders {
+    every free, other in holders {
+      if holder is some(moved) and other is none and is_preferred(free) and suits(moved, free) {
+        is_preferred(place) or holder == (old holders)[place]
+      }
     }
   }
 
@@ -74,7 +107,18 @@ fn seat(
   }
 
   for place in 0..holders.size {
-    if holders[place] is none and suits(who, place) {
+    invariant every free in 0..place {
+      not (holders[free] is none and is_preferred(free) and suits(who, free))
+    }
+
+    if holders[place] is none and is_preferred(place) and suits(who, place) {
+      holders[place] = who
+      return true
+    }
+  }
+
+  for place in 0..holders.size {
+    if holders[place] is none and not tried[place] and suits(who, place) {
       holders[place] = who
       return true
     }
@@ -83,10 +127,12 @@ fn seat(
   for place in 0..holders.size {
     invariant holders == old holders and tried.size == holders.size
     invariant every at, was_tried in old tried { tried[at] or not was_tried }
+    invariant every at, holder in holders { holder is not none or tried[at] == (old tried)[at] }
 
     if tried[place] or not suits(who, place) { continue }
     tried[place] = true
-    if holders[place] is some(other) and seat(other, wanting, edit holders, edit tried, suits) {
+    if holders[place] is some(other)
+        and seat(other, wanting, edit holders, edit tried, suits, is_preferred) {
       holders[place] = who
       return true
     }

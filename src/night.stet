@@ -111,13 +111,25 @@ pub fn Night.new(plan: Plan) -> Night {
   var trains = List.filled_by(plan.rows.size, train => stable(plan, train))
   inspections.book_inspections(edit trains, plan.day.stations)
   sidings = siding_space.list_sidings(plan.day.stations, trains)
-  occupants = matching.share_out(trains.size, sidings.size, (train, at) => {
-    trains[train].train.cars <= sidings[at].cars and trains[train].station == sidings[at].station
+  occupants = matching.share_out(
+    trains.size,
+    sidings.size,
+    suits: (train, at) => {
+      trains[train].train.cars <= sidings[at].cars and trains[train].station == sidings[at].station
+    },
+    is_preferred: _ => true,
+  )
+
+  are_sound = List.filled_by(trains.size, train => {
+    occupants.has(train) and trains[train].inspection is not :missed
   })
 
-  first_trips = matching.share_out(plan.day.tomorrow.size, trains.size, (at, train) => {
-    can_start(trains[train], plan.day.tomorrow[at])
-  })
+  first_trips = matching.share_out(
+    plan.day.tomorrow.size,
+    trains.size,
+    suits: (at, train) => can_start(trains[train], plan.day.tomorrow[at]),
+    is_preferred: train => are_sound[train],
+  )
 
   prove every station in plan.day.stations {
     every cars: Cars {
