@@ -1,4 +1,5 @@
 import ./drawn_day { DrawnDay }
+import ./plain_day
 import ./small_day
 
 test "the workings give each train's trips, their faults, and what's uncovered" {
@@ -26,6 +27,13 @@ test "the stabling gives each train's night, and the departures that have no tra
 test "a booked train is ok, and its distance is the one before the inspection" {
   expect stabling(small_day.plan("101 202 | 201 102 | 301 302")).lines()[1]
     == "R1,12,KYN,1006.40,yes,booked,101,ok"
+}
+
+test "the one siding goes to the train that's booked for inspection" {
+  var day = plain_day.day("1x12", [(12, 100), (12, 8100)])
+  (day.stations[0].inspections, day.stations[0].inspection_minutes) = (1, 60)
+  expect stabling(Plan.new(day)).lines()[1..]
+    == ["R1,12,KYN,100.00,no,not due,,problem", "R2,12,KYN,8100.00,yes,booked,901,ok"]
 }
 
 type TrainId = Size where it < 3
