@@ -96,6 +96,17 @@ pub fn Night.new(plan: Plan) -> Night {
     }
   }
 
+  // A booked train goes without a siding only if every one that it fits has another booked train.
+  claim every train, stabled in result.trains {
+    every at, siding in result.sidings {
+      if stabled.inspection is :booked
+          and times_held(result.occupants, train) == 0
+          and fits_in(stabled, siding) {
+        result.occupants[at] is some(other) and result.trains[other].inspection is :booked
+      }
+    }
+  }
+
   // No first departure goes to an unsound train while a sound train that could take it has none.
   claim every train, first_trip in result.first_trips {
     every spare, stabled in result.trains {

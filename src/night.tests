@@ -137,19 +137,24 @@ test "as many trains are stabled as the sidings allow" (is_long: [Bool; 3], shor
   expect found.size == max(0, max(3 - Int(short) - long, is_long.count(each => each) - long))
 }
 
-test "sidings go to as many trains as they can, in the order of trains.csv" (drawn: DrawnDay) {
-  plan = drawn.plan()
+test "sidings go to as many trains as they can, the booked first, in the order of trains.csv" (
+  drawn: DrawnDay,
+) {
+  plan = if each(false, true) { drawn.crowded().plan() } else { drawn.plan() }
   night = Night.new(plan)
   sidings = plan.day.stations.flat_map(station => {
     station.sidings.flat_map(group => List.filled(group.count, (copy station.code, group.cars)))
   })
 
-  served = exhaustive.served(night.trains.size, sidings.size, (train, at) => {
-    (station, cars) = sidings[at]
+  order = List
+    .filled_by(night.trains.size, train => train)
+    .sorted_by(train => night.trains[train].inspection is not :booked)
+  served = exhaustive.served(order.size, sidings.size, (turn, at) => {
+    (train, (station, cars)) = (order[turn], sidings[at])
     night.trains[train].station == station and plan.day.trains[train].cars <= cars
   })
 
-  for train in 0..night.trains.size { expect night.has_siding(train) == served.has(train) }
+  for turn, train in order { expect night.has_siding(train) == served.has(turn) }
 }
 
 test "trains go to as many first departures as they can, the earliest first" (drawn: DrawnDay) {
