@@ -45,7 +45,8 @@
 - A spare train, or one that has finished, can take over another's remaining trips.
 - An inspection starts when the train arrives, and comes before the turnaround. It resets the
   distance for tomorrow's first trip. The train still needs a siding.
-- When there aren't enough, sidings go to trains in the order of trains.csv.
+- As many trains get a siding as can. When there aren't enough, they go first to the trains that are
+  booked for inspection, and then to the others, each group in the order of trains.csv.
 - As many first departures are covered as can be, the earliest first, with as few unsound trains as
   possible, even if that moves a sound train to another departure. An unsound train still takes one
   that needs it, within its limit, and stays listed as a problem. The same plan always gives the

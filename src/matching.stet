@@ -4,12 +4,14 @@ pub spec fn times_held(holders: [Size?], who: Int) -> Int {
   holders.count(holder => holder is some(other) and other == who)
 }
 
-// Returns who holds each place. As many as possible get one, and the earlier are served first.
-// Between them they hold as few places as they can that aren't preferred.
+// Returns who holds each place. As many as possible get one. Those with priority are served first,
+// and then the others, each group in order. Between them they hold as few places as they can that
+// aren't preferred.
 pub fn share_out(
   wanting: Size,
   places: Size,
   suits: fn(Size, Size) -> Bool,
+  has_priority: fn(Size) -> Bool,
   is_preferred: fn(Size) -> Bool,
 ) -> List<Size?> {
   claim result.size == places
@@ -26,6 +28,15 @@ pub fn share_out(
     }
   }
 
+  // Nobody with priority goes without for the sake of someone who has none.
+  claim every who in 0..wanting {
+    every place, holder in result {
+      if has_priority(who) and times_held(result, who) == 0 and suits(who, place) {
+        holder is some(other) and has_priority(other)
+      }
+    }
+  }
+
   // Nobody makes do with another place while a preferred one that suits them is free.
   claim every place, holder in result {
     every free, other in result {
@@ -39,22 +50,39 @@ pub fn share_out(
   // a search fails, the places that it tried are dead ends for every later search of its kind.
   var holders = List<Size?>.filled(places, none), dead_ends = List.filled(places, false)
   var passed_over = List.filled_by(places, place => not is_preferred(place))
-  for who in 0..wanting {
-    invariant every place, holder in holders { holder is not none or not dead_ends[place] }
-    invariant every other in 0..wanting { times_held(holders, other) <= Int(other < who) }
-    invariant every other in 0..who {
-      every place, holder in holders {
-        if holder is none and times_held(holders, other) == 0 { not suits(other, place) }
+  for round in 0..2 {
+    for who in 0..wanting {
+      invariant every place, holder in holders { holder is not none or not dead_ends[place] }
+      invariant every other in 0..wanting {
+        times_held(holders, other) <= Int(has_had_turn(other, has_priority(other), round, who))
       }
-    }
 
-    var tried = copy passed_over
-    if seat(who, wanting, edit holders, edit tried, suits, is_preferred) { continue }
-    passed_over = replace(edit tried, dead_ends)
-    if not seat(who, wanting, edit holders, edit tried, suits, is_preferred) { dead_ends = tried }
+      invariant every other in 0..wanting {
+        every place, holder in holders {
+          if has_had_turn(other, has_priority(other), round, who)
+              and times_held(holders, other) == 0
+              and suits(other, place) {
+            dead_ends[place]
+              and holder is some(rival)
+              and (has_priority(rival) or not has_priority(other))
+          }
+        }
+      }
+
+      if has_priority(who) != (round == 0) { continue }
+      var tried = List.filled_by(places, place => passed_over[place] or dead_ends[place])
+      if seat(who, wanting, edit holders, edit tried, suits, is_preferred) { continue }
+      passed_over = replace(edit tried, dead_ends)
+      if not seat(who, wanting, edit holders, edit tried, suits, is_preferred) { dead_ends = tried }
+    }
   }
 
   holders
+}
+
+spec fn has_had_turn(who: Int, has_priority: Bool, round: Int, next: Int) -> Bool {
+  own_round = if has_priority { 0 } else { 1 }
+  own_round < round or (own_round == round and who < next)
 }
 
 // Finds a free place, or else one whose holder can move to another.
@@ -82,11 +110,10 @@ fn seat(
   }
 
   claim result or holders == old holders
+  claim every place, was_tried in tried { result or was_tried or not suits(who, place) }
   claim every place, holder in holders {
     if holder is none {
-      (old holders)[place] is none
-        and tried[place] == (old tried)[place]
-        and (result or tried[place] or not suits(who, place))
+      (old holders)[place] is none and tried[place] == (old tried)[place]
     }
   }
 
@@ -118,6 +145,10 @@ fn seat(
   }
 
   for place in 0..holders.size {
+    invariant every free in 0..place {
+      holders[free] is not none or tried[free] or not suits(who, free)
+    }
+
     if holders[place] is none and not tried[place] and suits(who, place) {
       holders[place] = who
       return true
@@ -127,6 +158,7 @@ fn seat(
   for place in 0..holders.size {
     invariant holders == old holders and tried.size == holders.size
     invariant every at, was_tried in old tried { tried[at] or not was_tried }
+    invariant every at in 0..place { tried[at] or not suits(who, at) }
     invariant every at, holder in holders { holder is not none or tried[at] == (old tried)[at] }
 
     if tried[place] or not suits(who, place) { continue }

@@ -128,6 +128,7 @@ pub fn Night.new(plan: Plan) -> Night {
     suits: (train, at) => {
       trains[train].train.cars <= sidings[at].cars and trains[train].station == sidings[at].station
     },
+    has_priority: train => trains[train].inspection is :booked,
     is_preferred: _ => true,
   )
 
@@ -139,6 +140,7 @@ pub fn Night.new(plan: Plan) -> Night {
     plan.day.tomorrow.size,
     trains.size,
     suits: (at, train) => can_start(trains[train], plan.day.tomorrow[at]),
+    has_priority: _ => true,
     is_preferred: train => are_sound[train],
   )
 
