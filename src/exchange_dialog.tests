@@ -1,5 +1,6 @@
 import ./desk as desks { Desk, all_covered, down, end, page_down, right }
 import ./drawn_day { DrawnDay }
+import ./plain_day
 import ./small_day
 import ./timetable_files { Files }
 
@@ -168,4 +169,30 @@ test "each offer names the trips from which the rows really change" (drawn: Draw
     expect offer.contains("give {first_only_in(before, after, train)} ")
     expect offer.contains("take {first_only_in(after, before, train)} ")
   }
+}
+
+// The lines in the dialog that's on the screen, without its borders.
+fn dialog_lines(screen: Str) -> List<Text> {
+  screen.replace("┃", "│").lines().filter_map(line => {
+    (_, inside) = line.cut_text("│")
+    copy (try inside).cut_text("│").0.trim()
+  })
+}
+
+// The preview of giving R1 the row of R2, whose second trip is 202.
+fn preview_with(trip_202: Str, keys: Str) -> List<Text> {
+  trips = ["101,KYN,06:00,CSMT,07:00", "201,KYN,06:10,TNA,06:40", trip_202]
+  day = plain_day.day("2x12", [(12, 100), (12, 100)], trips, tomorrow: [])
+  var desk = Desk.on(small_day.plan_on(day, "101 | 201 202"), (80, 24))
+  dialog_lines(desk.press(keys)).filter(line => line.contains("Carries") or line.contains("solves"))
+}
+
+test "the preview shows a gap or a short turn that would change trains" {
+  keys = each("x", "{down}x")
+  no_change = "It solves no problem tonight, and causes none."
+  expect preview_with("202,CSMT,08:00,KYN,09:00", keys)
+    == ["Carries over: 202 leaves from CSMT, but R1 is at TNA", no_change]
+  expect preview_with("202,TNA,06:43,KYN,09:00", keys)
+    == ["Carries over: R1 has 3 min to turn for 202, and needs 5", no_change]
+  expect preview_with("202,TNA,06:45,KYN,09:00", keys) == [no_change]
 }
