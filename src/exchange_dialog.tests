@@ -1,6 +1,7 @@
 import ./desk as desks { Desk, all_covered, down, end, page_down, right }
 import ./drawn_day { DrawnDay }
 import ./plain_day
+import ./review
 import ./small_day
 import ./timetable_files { Files }
 
@@ -195,4 +196,48 @@ test "the preview shows a gap or a short turn that would change trains" {
   expect preview_with("202,TNA,06:43,KYN,09:00", keys)
     == ["Carries over: R1 has 3 min to turn for 202, and needs 5", no_change]
   expect preview_with("202,TNA,06:45,KYN,09:00", keys) == [no_change]
+}
+
+// The faults that a train has on trips that it didn't have before.
+fn faults_taken_over(before: plan.Plan, after: review.Review, train: Size) -> List<Text> {
+  var found = List<Text>()
+  for column, trip in after.plan.rows[train] {
+    if before.rows[train].has(trip) { continue }
+    for fault in after.faults[train][column] {
+      found.push(wording.fault(before.day.trains[train], before.day.trips[trip], fault))
+    }
+  }
+
+  found
+}
+
+test "the preview lists just the faults that each train takes over, before the night's changes" (
+  drawn: DrawnDay,
+  pick: Pick,
+) {
+  before = drawn.plan()
+  for train in 0..before.rows.size {
+    var desk = Desk.on(before, (80, 24)), seen = List<Text>()
+    for keys in ["{down.repeat(train)}X{down.repeat(pick)}"] + List.filled(6, "{page_down}") {
+      for line in dialog_lines(desk.press(keys)) { seen.push_unique(line) }
+    }
+
+    _ = desk.press("\r")
+    after = desk.screen.app.review.value
+    var expected = faults_taken_over(before, after, train)
+    for other in 0..before.rows.size {
+      if other != train { expected.append(faults_taken_over(before, after, other)) }
+    }
+
+    carried = seen.filter(line => line.starts_with("Carries over: "))
+    expect carried == expected.map(fault => "Carries over: {fault}")
+    outcome = seen.find_where(line => {
+      ["Causes: ", "Solves: ", "It solves no"].any(start => line.starts_with(start))
+    }) else {
+      expect after.plan.rows == before.rows
+      continue
+    }
+
+    expect seen[..outcome].last_items(carried.size) == carried
+  }
 }
