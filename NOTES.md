@@ -12,8 +12,6 @@
 - **Who gets a station's inspections?** The due trains with the least distance left before their
   limit, even one that has no siding, or that the inspection makes late for a first departure. Each
   is listed as a problem, though another choice might have left fewer.
-- **Does a gap or a short turn further along a row stop an exchange?** No. It moves with the trips
-  and stays marked, but the preview doesn't mention it.
 
 ## Rules that must always hold
 1. Each trip is worked by one train or listed as uncovered: never twice, and never neither.
@@ -32,6 +30,7 @@
 9. An export never changes the four timetable files or links.csv.
 10. No first departure goes to an unsound train while a sound train that could take it has none. A
     train is sound if it has a siding and hasn't missed an inspection.
+11. A preview shows every fault that either train would take over.
 
 ## Other rules that a user would notice
 - A row is always in order of departure, so a trip goes to its place in time, wherever the cursor is.
@@ -42,6 +41,9 @@
 - A train is taken to be where its previous trip ended, even if that trip has a fault.
 - An offer names the first trip that the train would give up and the first that it would take. The
   offers that leave the fewest night problems come first.
+- A gap or a short turn further along a row doesn't stop an exchange. The preview has a "Carries
+  over:" line for each fault of a trip that would change trains, with the new train's name. These
+  come just before the causes and solves, the cursor's train first, each row in its order.
 - A spare train, or one that has finished, can take over another's remaining trips.
 - An inspection starts when the train arrives, and comes before the turnaround. It resets the
   distance for tomorrow's first trip. The train still needs a siding.

@@ -1,4 +1,5 @@
-// Choosing an exchange, with a preview of what it would do to the night.
+// Choosing an exchange, with a preview of the faults that it would move and what it would do to the
+// night.
 import extra/term_ui as ui
 import ./app { App }
 import ./checks
@@ -14,8 +15,8 @@ const scroll_rows = 4
 
 type Offer { own: Cell, other: Cell, problems_after: Size }
 
-// The night as it would be after the selected offer.
-type Preview { night: Night, problems: List<Problem> }
+// The plan and the night as they would be after the selected offer.
+type Preview { plan: Plan, night: Night, problems: List<Problem> }
 
 pub type Chooser {
   title: Text,
@@ -60,8 +61,9 @@ fn Chooser.new(plan: Plan, title: Str, cells: [Cell], take refusals: List<Text>)
 }
 
 fn preview(plan: Plan, own: Cell, other: Cell) -> Preview {
-  night = Night.new(exchange.make(plan, own, other) else panic("it was offered"))
-  Preview { problems: night.problems(plan.day.value), night }
+  after = exchange.make(plan, own, other) else panic("it was offered")
+  night = Night.new(after)
+  Preview { problems: night.problems(plan.day.value), night, plan: after }
 }
 
 fn Chooser.select(edit self, plan: Plan, at: Size) {
@@ -145,6 +147,8 @@ fn show_preview(app: App, offer: Offer, after: Preview) {
     ui.text("{name} after  {wording.night_of(day, after.night, train)}")
   }
 
+  for cell in [offer.own, offer.other] { show_carried_faults(after.plan, cell) }
+
   // Problems are compared by their words, since those name the station too.
   had = before.problems.map(problem => wording.problem(day, before.night, problem))
   has = after.problems.map(problem => wording.problem(day, after.night, problem))
@@ -158,5 +162,15 @@ fn show_preview(app: App, offer: Offer, after: Preview) {
 
   if had == has {
     ui.text("It solves no problem tonight, and causes none.", style: styles.muted)
+  }
+}
+
+// After an exchange at this cell, the rest of its row is what the train has taken over.
+fn show_carried_faults(after: Plan, cell: Cell) {
+  (train, trips) = (after.day.trains[cell.train], after.trips_of(cell.train))
+  for column in cell.column..trips.size {
+    for fault in checks.faults(train, trips[..column], trips[column]) {
+      ui.text("Carries over: {wording.fault(train, trips[column], fault)}", style: styles.bad)
+    }
   }
 }

@@ -64,9 +64,8 @@ test "any exchange brings the night that its preview showed" (drawn: DrawnDay, i
     expect after.plan.rows[train] != plan.rows[train]
     expect picked.contains("problems {problems_before} → {after.problems.size} ")
     for at, row in after.plan.rows {
-      shown =
-        "{plan.day.trains[at].name} after {wording.night_of(plan.day.value, after.night, at)} │"
-      expect screen.contains(shown) == (row != plan.rows[at])
+      shown = "{plan.day.trains[at].name} after {wording.night_of(plan.day.value, after.night, at)}"
+      expect dialog_lines(screen).has(shown) == (row != plan.rows[at])
     }
   }
 }
@@ -122,7 +121,11 @@ test "all that an exchange causes or solves, and every refusal, can be read befo
   for train in 0..plan.rows.size {
     var desk = Desk.on(plan, if is_small { (44, 18) } else { (80, 24) })
     var seen = unwrapped(desk.press("{down.repeat(train)}x"))
-    for _ in 0..12 { seen.add(unwrapped(desk.press(page_down))) }
+    loop {
+      page = unwrapped(desk.press(page_down))
+      if seen.ends_with(page) { break }
+      seen.add(page)
+    }
 
     for (_, obstacle) in desk.screen.app.meetings.refused {
       expect seen.contains(wording.fault(obstacle.train, obstacle.trip, obstacle.fault))
@@ -221,6 +224,9 @@ test "the preview lists just the faults that each train takes over, before the n
     for keys in ["{down.repeat(train)}X{down.repeat(pick)}"] + List.filled(6, "{page_down}") {
       for line in dialog_lines(desk.press(keys)) { seen.push_unique(line) }
     }
+
+    // The line of keys doesn't scroll, so it would come between two pages.
+    seen.retain(line => not line.starts_with("Enter exchange"))
 
     _ = desk.press("\r")
     after = desk.screen.app.review.value
