@@ -302,3 +302,13 @@ test "whatever the folder's links, an export changes nothing but its own two fil
     if not links.has(:other) { expect text_at(:other) == before[Int(Name.other)] }
   }
 }
+
+test "an export that fails halfway says which file it wrote" with scenarios {
+  scenarios.run(main.main, autostart: false, () => {
+    write_sample()
+    scenarios.main_host().run_function(() => io.make_folders("day/stabling.csv"))
+    press(open("2 uncovered"), "e", "Wrote workings.csv, but not stabling.csv: it's a folder")
+    expect read_file("day/workings.csv")
+      == export.workings(scenarios.main_host().run_function(() => load("day")))
+  })
+}
