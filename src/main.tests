@@ -1,7 +1,9 @@
 // These tests run the real main on a fake terminal. Time is simulated, so waiting takes no time.
+import file_details
 import sockets { FakeSignals }
 import system { FakeDisk, FakeEnv, FakeLog, FakeStdin, FakeStdout }
 import unix { FakeTerminal }
+import ./export
 import ./small_day
 
 fn disk_with_day() -> FakeDisk {
@@ -107,4 +109,43 @@ test "a stray byte anywhere in any file is reported with that file and line" (
   contents.insert(at, stray | 0x80)
   Fs.files["day/{name}"] = contents
   expect main() == 1 and Log.lines[0].starts_with("links: {name}, line {line}: ")
+}
+
+type InTheWay = nothing | old_export | read_only_file | folder
+type FreeBytes = Int where 0 <= it < 1000
+
+test "whatever stops an export, the notice says which files are new" (free_bytes: FreeBytes?) {
+  run_as_written()
+  for name in ["workings.csv", "stabling.csv"] {
+    match each(InTheWay.all) {
+      :nothing => {}
+      :old_export => io.save("day/{name}", "old")
+      :read_only_file => {
+        io.save("day/{name}", "old")
+        file_details.chmod("day/{name}", 0o444)
+      }
+      :folder => io.make_folders("day/{name}")
+    }
+  }
+
+  if free_bytes is some(bytes) { Fs.free_bytes = bytes }
+  plan = small_day.plan("101")
+  var state = State { saver: Saver.new(plan), screen: Screen { app: App.new(plan) } }
+  old_stabling = copy Fs.files.get("day/stabling.csv")
+  state.export("day")
+
+  notice = state.screen.app.notice
+  has_workings = Fs.files.get("day/workings.csv") == export.workings(plan).bytes
+  if has_workings and Fs.files.get("day/stabling.csv") == export.stabling(plan).bytes {
+    expect notice.starts_with("Wrote workings.csv and stabling.csv")
+  } else {
+    start = if has_workings {
+      "Wrote workings.csv, but not stabling.csv: "
+    } else {
+      "The export failed: "
+    }
+
+    expect notice.starts_with(start) and notice.size > start.size
+    expect Fs.files.get("day/stabling.csv") == old_stabling
+  }
 }
