@@ -63,8 +63,9 @@
   can't be saved. Each gives "access is denied".
 - A failed save is tried again every two seconds. If it still fails at the end, the links are
   printed, and the exit code is 1.
-- An export replaces the last one, and isn't refused for faults or uncovered trips. If it fails
-  halfway, a new workings.csv may be left beside the old stabling.csv.
+- An export replaces the last one, and isn't refused for faults or uncovered trips. If
+  workings.csv can't be written, stabling.csv is left alone. If only stabling.csv can't, the notice
+  says "Wrote workings.csv, but not stabling.csv:" and the reason.
 - An export writes nothing if either of its files is a symbolic link, even a dangling one. Nor does
   it if a timetable file or links.csv is a link that leads to one of them, or can't be followed. The
   notice names the link.

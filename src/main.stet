@@ -9,7 +9,7 @@ import terminal
 import extra/term_ui as ui
 import ./app { App }
 import ./links_file
-import ./storage { Saver }
+import ./storage { HalfExported, Saver }
 import ./view { Screen }
 
 // Chains timetabled trips onto trains. FOLDER holds stations.csv, trains.csv, trips.csv and
@@ -39,7 +39,11 @@ fn State.save(edit self, folder: Path) {
 fn State.export(edit self, folder: Path) {
   edit app = @screen.app
   storage.save_exports(folder, app.review.plan) catch e {
-    app.notice = "The export failed: {e}"
+    app.notice = match e {
+      HalfExported(half) => "Wrote workings.csv, but not stabling.csv: {half.reason}"
+      else => "The export failed: {e}"
+    }
+
     return
   }
 

@@ -102,13 +102,18 @@ pub UnsafeLink is Shown {
   }
 }
 
+// workings.csv was written, and this is why stabling.csv wasn't.
+pub data HalfExported { reason: system.FsError }
+
 pub fn save_exports(folder: Path, plan: Plan) {
   refuse_unsafe_links(folder)
 
   // A Folder follows no link, not even one that's been made since that check.
   opened = io.Folder.open_to_edit(folder)
   opened.save(workings_name, export.workings(plan))
-  opened.save(stabling_name, export.stabling(plan))
+  opened.save(stabling_name, export.stabling(plan)) catch e {
+    fail HalfExported { reason: e.reason }
+  }
 }
 
 fn refuse_unsafe_links(folder: Path) {
