@@ -1,4 +1,6 @@
 import ./desk as desks { Desk, all_covered, down, end, right, up }
+import ./plain_day
+import ./small_day
 
 test "trip numbers are typed across a row" {
   var desk = Desk.new("")
@@ -50,4 +52,23 @@ test "a trip that's in the row already is pointed out" {
   var desk = Desk.new(all_covered)
   expect desk.press("102\r").contains("102 is already in this row.")
   expect desk.rows() == all_covered and desk.screen.app.cursor.column == 1
+}
+
+// One train, and an uncovered trip with each of these numbers.
+fn desk_with(numbers: [Str]) -> Desk {
+  trips = numbers.map(number => "{number},KYN,06:00,CSMT,07:00")
+  day = plain_day.day("1x12", [(12, 100)], trips.map(trip => trip[..]))
+  Desk.on(small_day.plan_on(day, ""), (80, 24))
+}
+
+test "a number may be typed in the wrong case, unless several trips would match" {
+  var desk = desk_with(["K12", "K120", "Ab1", "aB1"])
+  _ = desk.press("\rk12\r")
+  expect desk.rows() == "K12"
+  _ = desk.press("\raB1\r")
+  expect desk.rows() == "K12 aB1"
+  expect desk.press("\rab1\r").contains("Use ↑↓ to pick one: several trips match ab1.")
+  expect desk.rows() == "K12 aB1"
+  _ = desk.press("{down}\r")
+  expect desk.rows() == "K12 Ab1 aB1"
 }
