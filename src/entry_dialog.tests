@@ -72,3 +72,32 @@ test "a number may be typed in the wrong case, unless several trips would match"
   _ = desk.press("{down}\r")
   expect desk.rows() == "K12 Ab1 aB1"
 }
+
+// Numbers in one family differ only in the case of their letters.
+table Number   | spelling: Text | family: Int {
+  lower        | "ab1"          | 1
+  mixed        | "aB1"          | 1
+  upper        | "AB1"          | 1
+  longer       | "AB12"         | 2
+  accent_lower | "éb1"          | 3
+  accent_mixed | "Éb1"          | 3
+  accent_upper | "ÉB1"          | 3
+}
+
+test "Enter takes the trip that's plainly meant, and otherwise adds nothing" (is_there: [Bool; 7]) {
+  typed = each(Number.all)
+  numbers = Number.all.filter(number => is_there[Int(number)])
+  alike = numbers.filter(number => number.family == typed.family)
+  var desk = desk_with(numbers.map(number => number.spelling[..]))
+  screen = desk.press("\r{typed.spelling}\r")
+  if numbers.has(typed) {
+    expect desk.rows() == typed.spelling
+  } else if alike is [only] {
+    expect desk.rows() == only.spelling
+  } else {
+    expect desk.rows() == ""
+    expect screen.contains("There's no trip") == alike.is_empty()
+    expect screen.contains("to pick one") != alike.is_empty()
+    expect alike.all(number => screen.contains("{number.spelling} KYN 06:00"))
+  }
+}
