@@ -34,6 +34,8 @@
 
 ## Other rules that a user would notice
 - A row is always in order of departure, so a trip goes to its place in time, wherever the cursor is.
+- When no trip has exactly the number that's entered, and just one has it apart from the case of its
+  letters, accented or not, Enter takes that one. If several do, it asks for a pick and adds nothing.
 - Entering a trip that another train has moves it, after asking.
 - A trip is suggested for a train that can work it, is in time for its next trip, and then ends the
   day within its limit. It may leave the train at the wrong station for that next trip.

@@ -1,9 +1,11 @@
 // Entering a trip: by its number, or from the uncovered trips that fit at the cursor.
+import unicode
 import extra/term_ui as ui
 import extra/tui { Style }
 import ./app { App }
 import ./checks
 import ./styles
+import ./timetable { Timetable }
 import ./wording
 
 const shown_choices = 8
@@ -25,7 +27,7 @@ pub fn Entry.new(app: App, typed: Str) -> Entry {
 }
 
 fn Entry.list_choices(edit self, app: App) {
-  start = @typed.trim().lower_ascii()
+  start = unicode.fold_simple(@typed.trim())
   @choices = if start.is_empty() { fitting_trips(app) } else { trips_starting_with(app, start) }
   @picked = if start.is_empty() and not @choices.is_empty() { 0 } else { none }
   @error.clear()
@@ -42,7 +44,7 @@ fn fitting_trips(app: App) -> List<Size> {
 fn trips_starting_with(app: App, start: Str) -> List<Size> {
   var found = List<Size>()
   for at, trip in app.review.plan.day.trips {
-    if trip.number.lower_ascii().starts_with(start) { found.push(at) }
+    if unicode.fold_simple(trip.number).starts_with(start) { found.push(at) }
   }
 
   found
@@ -110,12 +112,26 @@ fn Entry.show_choices(self, app: App) {
   })
 }
 
+// The trip that's picked, or else the one with just this number, or else all that have it in
+// another case.
+fn Entry.trips_meant(self, day: Timetable) -> List<Size> {
+  if @picked is some(at) { return [@choices[at]] }
+  number = @typed.trim()
+  if day.find_trip(number) is some(trip) { return [trip] }
+  @choices.filter(at => unicode.equals_no_case(day.trips[at].number, number))
+}
+
 fn Entry.submit(edit self, edit app: App) -> Bool {
   number = @typed.trim()
-  chosen = if @picked is some(at) { @choices[at] } else { app.review.plan.day.find_trip(number) }
-  trip = chosen else {
+  meant = @trips_meant(app.review.plan.day.value)
+  [trip] = meant else {
     if number.is_empty() { return true }
-    @error = "There's no trip {number}."
+    @error = if meant.is_empty() {
+      "There's no trip {number}."
+    } else {
+      "Use ↑↓ to pick one: several trips match {number}."
+    }
+
     return false
   }
 
