@@ -1,17 +1,15 @@
 # Notes
 
 ## Open questions about the spec
-- **Does a bad entry get refused, or marked?** Marked. A row is often wrong halfway through being
-  built, so the grid takes the trip, shows its fault, and carries the fault into the export.
-- **When is an inspection due?** The spec gives no distances, so each train has two: one at which
-  it's due that night, and a limit that no trip may take it past.
-- **What does it take to "suit" a trip?** The right length, and enough distance left before the
-  limit. Nothing else about a train, such as air conditioning, is looked at.
-- **Should an exchange that spoils the night be offered?** It is, with the problems that it would
-  cause, since the spec's three conditions are all about the day.
-- **Who gets a station's inspections?** The due trains with the least distance left before their
-  limit, even one that has no siding, or that the inspection makes late for a first departure. Each
-  is listed as a problem, though another choice might have left fewer.
+None. The owner has settled these:
+- A bad entry is marked, not refused, and its fault is carried into the export.
+- A train has two distances: one at which it's due for inspection that night, and a limit that no
+  trip may take it past.
+- To suit a trip is to have the length and the distance left.
+- An exchange that spoils the night is offered, with its problems.
+- Inspections go to the due trains with the least distance left, even if one then has no siding or
+  misses a departure.
+- `/` finds the trip when a train has the same name.
 
 ## Rules that must always hold
 1. Each trip is worked by one train or listed as uncovered: never twice, and never neither.

@@ -45,7 +45,8 @@ Each change is saved at once in links.csv. If that file has been edited or repla
 of your own, it's first copied to links-replaced-1.csv (or -2, and so on), and the screen says so.
 
 `e` writes workings.csv, with a line for every trip and the uncovered ones last, and stabling.csv,
-with a line for every train and for each first departure that has none.
+with a line for every train and for each first departure that has none. If either is a symbolic
+link, it writes neither.
 
 ## What's proved
 These are proved for every timetable that the program accepts.
@@ -73,9 +74,13 @@ The night:
 - A siding holds at most one train, which is at its station and fits it, and a train holds at most
   one siding. For any length, a station stables no more trains of that length or more than it has
   sidings for.
+- A train that's booked for inspection goes without a siding only if every one that it fits holds
+  another booked train.
 - A first departure goes to at most one train, and a train gets at most one, for which it's in the
   right place in time, with the length and distance left. None is left uncovered while such a train
-  stands spare. The train may be one that has no siding or missed its inspection.
+  stands spare.
+- No first departure goes to a train that has no siding or missed its inspection while a train with
+  neither problem, which could take it, has none.
 - Every train that was given no siding, every missed inspection, and every first departure that was
   given no train is listed as a problem.
 
@@ -93,13 +98,15 @@ at run time, and so is that the exchange which you pick is one that's allowed.
 
 These are only tested:
 - That each cell of a file is read into the right field, and the messages for mistakes.
-- That as many trains and departures as possible get a siding or a train, and which go without.
-  That's compared with an exhaustive search.
+- That as many trains and departures as possible get a siding or a train, which go without, and that
+  as few trains with a problem as possible are sent out. That's compared with an exhaustive search.
 - Which fault is named, and that a trip which would fit is suggested.
 - The exports' other columns, such as times and distances, and the order of the workings.
-- The screens' text, the keys, an exchange's preview, and undo and redo. Colours aren't tested.
+- The screens' text, the keys, an exchange's preview with the faults that it carries over, and undo
+  and redo. Colours aren't tested.
 - Saving and writing the exports, including a power cut, a full disk, a second copy of the
-  program and edits to links.csv while it runs.
+  program and edits to links.csv while it runs. So is that an export never changes the timetable's
+  files or links.csv, whatever symbolic links the folder has.
 
 With 300 trains and 4,200 trips, a change takes about 15 ms, and `X` about half a second. `X` slows
 steeply beyond that: with 1,500 trains through one terminus, it takes over a minute.
