@@ -108,5 +108,5 @@ These are only tested:
   program and edits to links.csv while it runs. So is that an export never changes the timetable's
   files or links.csv, whatever symbolic links the folder has.
 
-With 300 trains and 4,200 trips, a change takes about 15 ms, and `X` about half a second. `X` slows
-steeply beyond that: with 1,500 trains through one terminus, it takes over a minute.
+With 300 trains and 4,200 trips, a change takes about 15 ms, and `X` under a second. `X` slows
+steeply beyond that: with 1,500 trains through one terminus, it takes half a minute or more.
