@@ -14,7 +14,7 @@ None. The owner has settled these:
 ## Rules that must always hold
 1. Each trip is worked by one train or listed as uncovered: never twice, and never neither.
 2. A trip is marked whenever its train is somewhere else, has no time to turn, is the wrong length,
-   or would run past its inspection limit.
+   or would run past its inspection limit. So is an empty run, which any length suits.
 3. An exchange is offered only when both trains are at the same station, have time to turn, and
    suit their new trips.
 4. An exchange swaps the rest of those two rows, changes nothing else, and never gives a sound trip
@@ -25,13 +25,17 @@ None. The owner has settled these:
 6. A change that the screen shows is saved, or the screen says that it isn't.
 7. A save never loses what someone else has put in links.csv, unless they write during that save.
 8. The screens and the exports say what the checks find for the current plan.
-9. An export never changes the four timetable files or links.csv.
+9. An export never changes the five timetable files or links.csv.
 10. No first departure goes to an unsound train while a sound train that could take it has none. A
     train is sound if it has a siding and hasn't missed an inspection.
 11. A preview shows every fault that either train would take over.
+12. An empty run always belongs to exactly one train, and is never listed or counted as uncovered.
+13. An offered run has no fault, and never costs a later trip its time to turn or takes the train
+    past its limit.
 
 ## Other rules that a user would notice
 - A row is always in order of departure, so a trip goes to its place in time, wherever the cursor is.
+  An empty run comes after any trip that leaves in the same minute.
 - When no trip has exactly the number that's entered, and just one has it apart from the case of its
   letters, accented or not, Enter takes that one. If several do, it asks for a pick and adds nothing.
 - Entering a trip that another train has moves it, after asking.
@@ -45,6 +49,17 @@ None. The owner has settled these:
   over:" line for each fault of a trip that would change trains, with the new train's name. These
   come just before the causes and solves, the cursor's train first, each row in its order.
 - A spare train, or one that has finished, can take over another's remaining trips.
+- An empty run counts as a trip does in the checks, the night and exchanges. It keeps its stations
+  and times whatever else changes, can't be typed, suggested or found by number, and Del deletes it.
+- A run leaves at the train's latest arrival so far plus the station's turnaround, or at 00:00 if it
+  hasn't moved, but not before a time that's typed. It's offered if it arrives by 47:59 and fits as
+  a suggested trip would. `r` gives one reason for each other route from that station.
+- Runs are listed by fewest faults, then fewest night problems, then shortest distance, and then in
+  the order of trains.csv and routes.csv. Typing a time picks the first again. While what's typed
+  isn't a time, no run is listed, and Enter does nothing.
+- A run's preview has the night of every train that it changes, its own first. A "New fault:" line
+  gives each fault that a later trip or run doesn't have now, even if it has another.
+- After a run is made, the cursor is just past it, so that `r` chains another.
 - An inspection starts when the train arrives, and comes before the turnaround. It resets the
   distance for tomorrow's first trip. The train still needs a siding.
 - As many trains get a siding as can. When there aren't enough, they go first to the trains that are
@@ -54,7 +69,11 @@ None. The owner has settled these:
   that needs it, within its limit, and stays listed as a problem. The same plan always gives the
   same night.
 - A mistake in any file stops the program from starting, and it names the line. That includes a line
-  of links.csv whose trip or train has left the timetable, so that no link is silently dropped.
+  of links.csv whose trip, train or route has left the timetable, or whose run would now arrive
+  after 47:59, so that no link is silently dropped. routes.csv may not list a pair twice, a station
+  to itself, or 0 minutes.
+- links.csv has the columns `from`, `departs` and `to` only while the plan has a run. They're
+  ignored on a line that names a trip.
 - The files are loaded once, at the start, so an edit to links.csv while the program runs isn't
   taken up. A copy is kept of any links.csv that isn't byte for byte what the program would write,
   even if only its order or line endings differ. The warning stays up, and is repeated at the end.
