@@ -1,7 +1,9 @@
 // Days for tests to draw. They have few values and are crowded around midnight, so that trains
 // often meet, places often run out, and times and distances often tie.
 import ./plan as plans { Plan }
-import ./timetable { Cars, Distance, Sidings, Station, Timetable, Train, Trip, minutes_per_day }
+import ./timetable {
+  Cars, Distance, Route, Sidings, Station, Timetable, Train, Trip, minutes_per_day,
+}
 
 const codes = ["A", "B", "C"]
 const train_count = 6
@@ -26,12 +28,14 @@ type DrawnStation {
 
 type DrawnTrain { is_long: Bool, starts_at: Place, km: Few, due_km: Few, grace_km: Few }
 type DrawnTrip { from: Place, to: Place, slot: Few, minutes: Few, km: Few, lengths: Lengths }
+type DrawnRoute { is_missing: Bool, minutes: Few, km: Few }
 
 pub type DrawnDay {
   stations: [DrawnStation; 3],
   trains: [DrawnTrain; train_count],
   trips: [(DrawnTrip, TrainId?); 8],
   tomorrow: [DrawnTrip; 4],
+  routes: [DrawnRoute; 6],  // two from each station
 }
 
 pub fn DrawnDay.timetable(self) -> Timetable {
@@ -42,11 +46,13 @@ pub fn DrawnDay.timetable(self) -> Timetable {
   })
 
   tomorrow = List.filled_by(@tomorrow.size, at => @tomorrow[at].trip("{201 + at}", 0, stations))
+  routes = List.filled_by(@routes.size, at => @routes[at].route(at, stations))
   Timetable {
     stations,
     trains,
     trips: trips.sorted_by(trip => trip.departs),
     tomorrow: tomorrow.sorted_by(trip => trip.departs),
+    routes: routes.filter_map(route => copy route),
   }
 }
 
@@ -104,6 +110,18 @@ fn DrawnTrip.trip(self, number: Str, first_slot: Int, stations: [Station]) -> Tr
     min_cars: @lengths.min_cars,
     max_cars: @lengths.max_cars,
     turnaround: stations[@from].turnaround,
+  }
+}
+
+fn DrawnRoute.route(self, at: Int, stations: [Station]) -> Route? {
+  if @is_missing { return none }
+  origin = stations[at % 3]
+  Route {
+    from: origin.code,
+    to: codes[(at + 1 + at / 3) % 3],
+    minutes: 1 + @minutes,
+    km: distance(@km),
+    turnaround: origin.turnaround,
   }
 }
 

@@ -13,7 +13,7 @@ import ./storage { HalfExported, Saver }
 import ./view { Screen }
 
 // Chains timetabled trips onto trains. FOLDER holds stations.csv, trains.csv, trips.csv and
-// tomorrow.csv. Each change is saved there in links.csv.
+// tomorrow.csv, and routes.csv if trains may run empty. Each change is saved there in links.csv.
 data Options { folder: cli.File }
 
 Options is cli.Cli { folder as "FOLDER" }

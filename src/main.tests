@@ -100,7 +100,8 @@ test "a stray byte anywhere in any file is reported with that file and line" (
 ) {
   run_as_written()
   Fs.files["day/links.csv"] = copy "train,trip\r\n\r\nR1,101\r\n".bytes
-  name = each("stations.csv", "trains.csv", "trips.csv", "tomorrow.csv", "links.csv")
+  Fs.files["day/routes.csv"] = copy "from,to,minutes,km\nTNA,KYN,30,20\n".bytes
+  name = each("stations.csv", "trains.csv", "trips.csv", "tomorrow.csv", "routes.csv", "links.csv")
   var contents = copy Fs.files["day/{name}"]
   at = place % (contents.size + 1)
   line = contents[..at].split('\n').count()

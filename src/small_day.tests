@@ -36,7 +36,7 @@ pub fn files() -> Files {
 }
 
 pub fn named_files() -> List<(Text, Text)> {
-  Files { stations, trains, trips, tomorrow } = files()
+  Files { stations, trains, trips, tomorrow, .. } = files()
   [
     ("stations.csv", stations),
     ("trains.csv", trains),

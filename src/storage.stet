@@ -25,16 +25,18 @@ pub fn load(folder: Path) -> Plan {
     trains: read_sheet(folder, "trains.csv"),
     trips: read_sheet(folder, "trips.csv"),
     tomorrow: read_sheet(folder, "tomorrow.csv"),
+    routes: read_optional_sheet(folder, "routes.csv"),
   })
 
-  links = read_sheet(folder, links_file.name) catch io.Error { reason: :missing, .. } {
-    return Plan.new(day)
-  }
-
+  links = read_optional_sheet(folder, links_file.name) else return Plan.new(day)
   links_file.parse(day, links)
 }
 
 fn read_sheet(folder: Path, name: Str) -> Text { sheet.decode(name, io.read("{folder}/{name}")) }
+
+fn read_optional_sheet(folder: Path, name: Str) -> Text? {
+  sheet.decode(name, try read_if_there("{folder}/{name}"))
+}
 
 // Saves plans in links.csv, and loses nothing that someone else has put there.
 pub type Saver {
@@ -80,6 +82,7 @@ const inputs: List<Text> = [
   "trains.csv",
   "trips.csv",
   "tomorrow.csv",
+  "routes.csv",
   links_file.name,
 ]
 

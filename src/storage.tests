@@ -248,6 +248,7 @@ table Name | file: Text {
   trains   | "trains.csv"
   trips    | "trips.csv"
   tomorrow | "tomorrow.csv"
+  routes   | "routes.csv"
   other    | "other.csv"
 }
 
@@ -270,7 +271,7 @@ fn text_at(name: Name) -> Text {
 
 test "whatever the folder's links, an export changes nothing but its own two files" (
   links: Links,
-  is_there: [Bool; 8],
+  is_there: [Bool; 9],
 ) with Fs, Disk, FileInfo, FileControl = FakeDisk.new() {
   run_as_written()
   io.make_folders("day")

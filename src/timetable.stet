@@ -1,4 +1,5 @@
-// What's fixed for the day: the stations, the trains, the trips and tomorrow's first departures.
+// What's fixed for the day: the stations, the trains, the trips, tomorrow's first departures, and
+// the routes on which a train may run empty.
 
 pub const minutes_per_day = 24 * 60
 
@@ -45,11 +46,21 @@ pub data Trip {
   turnaround: Minutes,  // that of the station it leaves from
 } where departs < arrives
 
+// One way between two stations, for any train.
+pub data Route {
+  from: Text,
+  to: Text,
+  minutes: Minutes,
+  km: Distance,
+  turnaround: Minutes,  // that of the station it leaves from
+} where minutes > 0
+
 pub data Timetable {
   stations: List<Station>,
   trains: List<Train>,
   trips: List<Trip>,
   tomorrow: List<Trip>,
+  routes: List<Route> = [],
 }
 
 // What the rules take for granted about a day. Every plan's day is like this.
@@ -60,6 +71,7 @@ pub spec fn is_consistent(day: Timetable) -> Bool {
     and day.trains.all(train => has_station(day.stations, train.starts_at))
     and are_listed_well(day.trips, day.stations)
     and are_listed_well(day.tomorrow, day.stations)
+    and are_routed_well(day.routes, day.stations)
 }
 
 pub spec fn has_station(stations: [Station], code: Str) -> Bool {
@@ -81,6 +93,17 @@ pub spec fn are_in_order(trips: [Trip]) -> Bool {
 pub spec fn agrees_with_stations(trip: Trip, stations: [Station]) -> Bool {
   stations.any(station => station.code == trip.from and station.turnaround == trip.turnaround)
     and has_station(stations, trip.to)
+}
+
+pub spec fn are_routed_well(routes: [Route], stations: [Station]) -> Bool {
+  routes.all_distinct(route => (route.from, route.to))
+    and routes.all(route => joins_two_stations(route, stations))
+}
+
+pub spec fn joins_two_stations(route: Route, stations: [Station]) -> Bool {
+  stations.any(station => station.code == route.from and station.turnaround == route.turnaround)
+    and has_station(stations, route.to)
+    and route.from != route.to
 }
 
 pub fn Timetable.find_trip(self, number: Str) -> Size? {

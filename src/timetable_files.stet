@@ -1,8 +1,8 @@
-// Reads the timetable from its four CSV files, and checks that they agree with each other.
+// Reads the timetable from its CSV files, and checks that they agree with each other.
 import ./sheet { BadFile, Row, read_rows }
-import ./timetable { Cars, Distance, Km, Sidings, Station, Time, Timetable, Train, Trip }
+import ./timetable { Cars, Distance, Km, Route, Sidings, Station, Time, Timetable, Train, Trip }
 
-pub data Files { stations: Text, trains: Text, trips: Text, tomorrow: Text }
+pub data Files { stations: Text, trains: Text, trips: Text, tomorrow: Text, routes: Text? = none }
 
 pub fn parse(files: Files) -> Timetable {
   claim if succeeds { timetable.is_consistent(result) }
@@ -11,7 +11,8 @@ pub fn parse(files: Files) -> Timetable {
   trains = parse_trains(files.trains, stations)
   trips = parse_trips("trips.csv", files.trips, stations)
   tomorrow = parse_trips("tomorrow.csv", files.tomorrow, stations)
-  Timetable { stations, trains, trips, tomorrow }
+  routes = if files.routes is some(text) { parse_routes(text, stations) } else { List<Route>() }
+  Timetable { stations, trains, trips, tomorrow, routes }
 }
 
 fn parse_stations(text: Str) -> List<Station> {
@@ -108,6 +109,28 @@ fn parse_trips(file: Str, text: Str, stations: [Station]) -> List<Trip> {
   trips
 }
 
+fn parse_routes(text: Str, stations: [Station]) -> List<Route> {
+  claim if succeeds { timetable.are_routed_well(result, stations) }
+
+  var routes = List<Route>(), seen = Set<(Text, Text)>()
+  for row in read_rows("routes.csv", text, ["from", "to", "minutes", "km"]) {
+    origin = station(row, "from", stations)
+    (from, to) = (copy origin.code, copy station(row, "to", stations).code)
+    if from == to { fail row.error("from and to are both {from}") }
+    if seen.has((from, to)) {
+      fail row.error("the route from {from} to {to} is listed twice")
+    }
+
+    seen.add((from, to))
+
+    minutes = row.parse("minutes", "a whole number from 1 to 65,535", parse_running_time)
+    km = distance(row, "km")
+    routes.push(Route { from, to, minutes, km, turnaround: origin.turnaround })
+  }
+
+  routes
+}
+
 fn new_name(row: Row, column: Str, edit seen: Set<Text>) -> Text {
   name = row.cell(column)
   if name.is_empty() or name.chars.any(char => char.is_unsafe_to_print()) {
@@ -142,6 +165,11 @@ fn distance(row: Row, column: Str) -> Distance {
 }
 
 fn parse_cars(text: Str) -> Cars? { Cars.of(try u8.of(try text.to_u64())) }
+
+fn parse_running_time(text: Str) -> u16? {
+  minutes = try u16.of(try text.to_u64())
+  if minutes == 0 { none } else { minutes }
+}
 
 fn parse_sidings(text: Str) -> List<Sidings>? {
   var sidings = List<Sidings>()

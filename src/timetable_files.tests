@@ -1,4 +1,5 @@
 import ./drawn_day { DrawnDay }
+import ./run_day
 import ./small_day
 
 // Returns the error after `from` is changed to `to` in the small day's files.
@@ -59,7 +60,18 @@ fn files_for(day: Timetable) -> Files {
     trains.add("{name},{length},{starts_at},{km},{due_km},{limit_km}\n")
   }
 
-  Files { stations, trains, trips: trips_file(day.trips), tomorrow: trips_file(day.tomorrow) }
+  var routes = "from,to,minutes,km\n"
+  for Route { from, to, minutes, km, .. } in day.routes {
+    routes.add("{from},{to},{minutes},{km}\n")
+  }
+
+  Files {
+    stations,
+    trains,
+    trips: trips_file(day.trips),
+    tomorrow: trips_file(day.tomorrow),
+    routes,
+  }
 }
 
 test "every cell of any day reaches its own field" (drawn: DrawnDay) {
@@ -90,6 +102,33 @@ test "a mistake is reported with its file and line" {
   expect error_after("due_km", "due") == "trains.csv, line 1: it needs one column called due_km"
   expect error_after("TNA,4,", "TNA,") == "stations.csv, line 3: it has 4 cells, not 5"
   expect error_after("R2,", "\"R2,").starts_with("trains.csv, line 3: ")
+}
+
+// Returns the error after a fourth line is added to routes.csv.
+fn error_with_route(line: Str) -> Text {
+  _ = parse(Files { ..run_day.files(), routes: "{run_day.routes}\n{line}" }) catch e {
+    return "{e}"
+  }
+
+  "no error"
+}
+
+test "a mistake in the routes is reported with its line" {
+  (line, reason) = each(
+    ("TNA,CLA,20,18", "the route from TNA to CLA is listed twice"),
+    ("TNA,TNA,5,1", "from and to are both TNA"),
+    ("CLA,TNA,0,18", `minutes must be a whole number from 1 to 65,535, not "0"`),
+    ("CLA,XYZ,5,1", `to is "XYZ", which isn't in stations.csv`),
+    ("XYZ,CLA,5,1", `from is "XYZ", which isn't in stations.csv`),
+    ("CLA,TNA,5,-1", `km must be from 0 to 1000000, with up to two decimals, not "-1"`),
+  )
+
+  expect error_with_route(line) == "routes.csv, line 4: {reason}"
+}
+
+test "a route is one way, so the way back is another, and a day needs none" {
+  expect error_with_route("CLA,TNA,1,0") == "no error"
+  expect small_day.day().routes.is_empty()
 }
 
 test "a day needs a train" {
