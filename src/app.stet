@@ -63,13 +63,18 @@ pub fn App.assign(edit self, trip: Size) {
   @move_to(cell.train, if is_sound { cell.column + 1 } else { cell.column })
 }
 
-// Removes the trip under the cursor, or from a row's empty cell, the trip before.
+// Removes the trip or run under the cursor, or from a row's empty cell, the one before.
 pub fn App.remove_trip(edit self) {
   row = @review.plan.rows[@cursor.train]
-  trip = row.get(@cursor.column) else row.last() else return
+  if row.is_empty() { return }
+  column = min(@cursor.column, row.size - 1)
   var plan = @review.plan
-  plan.unassign(trip)
-  @notice = "{plan.day.trips[trip].number} is now uncovered."
+  plan.remove(Cell { train: @cursor.train, column })
+  @notice = match row[column] {
+    :trip(trip) => "{plan.day.trips[trip].number} is now uncovered."
+    :run(run) => "The run to {plan.day.routes[run.route].to} is deleted."
+  }
+
   @change_to(plan)
 }
 

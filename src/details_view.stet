@@ -18,7 +18,7 @@ pub fn show(app: App) {
   ui.panel(title, height: :fit, () => {
     ui.label("Stands   {stop(train, trips[..cell.column], trips.get(cell.column))}")
     if trips.get(cell.column) is some(trip) {
-      ui.label("Then     {trip.number}  {wording.trip_details(trip)}")
+      ui.label("Then     {wording.label(trip)}  {wording.trip_details(trip)}")
     } else {
       ui.label("Then     no more trips")
     }

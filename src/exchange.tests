@@ -1,5 +1,5 @@
 import ./small_day { rows_text }
-import ./timetable { Distance, Station, Timetable }
+import ./timetable { Distance, Duty, Station, Timetable }
 
 fn at(train: Size, column: Size) -> Cell { Cell { train, column } }
 
@@ -79,8 +79,8 @@ fn shuttles(legs: [Leg], limit: Few) -> Plan {
   small_day.plan_on(Timetable { stations, trains, trips, tomorrow: [] }, rows.join("|"))
 }
 
-fn faulty_trips(plan: Plan) -> Set<Size> {
-  var found = Set<Size>()
+fn faulty_trips(plan: Plan) -> Set<Duty> {
+  var found = Set<Duty>()
   for train, row in plan.rows {
     for column, faults in checks.row_faults(plan.day.trains[train], plan.trips_of(train)) {
       if not faults.is_empty() { found.add(row[column]) }
@@ -100,7 +100,8 @@ test "an offer adds no fault, loses no trip and keeps the rows in order" (
       for other in meetings(plan, at(train, column)).offers {
         after = make(plan, at(train, column), other) else panic("an offer can be taken")
         expect faulty_trips(plan).has_all(faulty_trips(after))
-        expect after.uncovered().is_empty() and after.rows.all(trips => trips.is_sorted())
+        expect after.uncovered().is_empty()
+        expect after.rows.all(duties => duties.map(duty => after.day.rank(duty)).is_sorted())
       }
     }
   }

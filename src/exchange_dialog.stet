@@ -135,8 +135,8 @@ fn describe(app: App, offer: Offer) -> Text {
 }
 
 fn trip_at(plan: Plan, cell: Cell) -> Text {
-  at = plan.rows[cell.train].get(cell.column) else return "nothing"
-  "{plan.day.trips[at].number} {clock(plan.day.trips[at].departs)}"
+  trip = plan.day.trip_of(plan.rows[cell.train].get(cell.column) else return "nothing")
+  "{wording.label(trip)} {clock(trip.departs)}"
 }
 
 fn show_preview(app: App, offer: Offer, after: Preview) {

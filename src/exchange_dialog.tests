@@ -2,6 +2,7 @@ import ./desk as desks { Desk, all_covered, down, end, page_down, right }
 import ./drawn_day { DrawnDay }
 import ./plain_day
 import ./review
+import ./run_day
 import ./small_day
 import ./timetable_files { Files }
 
@@ -155,8 +156,9 @@ test "offers to hand over to one spare train at different stops can be told apar
 
 // The first trip that a train has in one plan and not in the other.
 fn first_only_in(one: plan.Plan, other: plan.Plan, train: Size) -> Text {
-  at = one.rows[train].first_where(trip => not other.rows[train].has(trip)) else return "nothing"
-  "{one.day.trips[at].number} {clock(one.day.trips[at].departs)}"
+  duty = one.rows[train].first_where(own => not other.rows[train].has(own)) else return "nothing"
+  trip = one.day.trip_of(duty)
+  "{wording.label(trip)} {clock(trip.departs)}"
 }
 
 type Pick = Size where it < shown_offers
@@ -204,10 +206,10 @@ test "the preview shows a gap or a short turn that would change trains" {
 // The faults that a train has on trips that it didn't have before.
 fn faults_taken_over(before: plan.Plan, after: review.Review, train: Size) -> List<Text> {
   var found = List<Text>()
-  for column, trip in after.plan.rows[train] {
-    if before.rows[train].has(trip) { continue }
+  for column, duty in after.plan.rows[train] {
+    if before.rows[train].has(duty) { continue }
     for fault in after.faults[train][column] {
-      found.push(wording.fault(before.day.trains[train], before.day.trips[trip], fault))
+      found.push(wording.fault(before.day.trains[train], before.day.trip_of(duty), fault))
     }
   }
 
@@ -246,4 +248,25 @@ test "the preview lists just the faults that each train takes over, before the n
 
     expect seen[..outcome].last_items(carried.size) == carried
   }
+}
+
+test "an exchange hands a run over with the rest of the row, if the other train has the distance" {
+  var desk = Desk.on(run_day.plan("101 TNA→CLA@22:05 | 201", [100, 7990]))
+  var screen = desk.press("{right}x")
+  expect screen.contains("With R2 at TNA give →CLA 22:05 take nothing problems 1 → 0")
+  screen = desk.press("\r")
+  expect desk.rows() == "101 | 201 TNA→CLA@22:05"
+  expect screen.contains("│ TNA 150") and screen.contains("│ CLA 8,058 booked")
+
+  desk = Desk.on(run_day.plan("101 TNA→CLA@22:05 | 201", [100, 8533]))
+  screen = desk.press("{right}x")
+  expect screen.contains("No train can exchange with it.")
+  expect screen.contains("Not with R2: the run to CLA takes R2 1 km past its inspection limit")
+}
+
+test "trains can exchange where a run has brought one of them" {
+  plan = run_day.plan("101 TNA→KYN@22:05 | 102", [100, 100], ["102,KYN,22:40,TNA,23:40"])
+  var desk = Desk.on(plan)
+  _ = desk.press("{end}x\r")
+  expect desk.rows() == "101 TNA→KYN@22:05 102 | "
 }

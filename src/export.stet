@@ -5,7 +5,7 @@ import ./exchange { is_sound }
 import ./matching { times_held }
 import ./night { Night }
 import ./plan { Plan, times_worked }
-import ./timetable { Train, Trip, clock }
+import ./timetable { Duty, Train, Trip, clock }
 import ./wording
 
 type Line = List<Text>
@@ -32,7 +32,7 @@ spec fn says_worked(line: [Text], plan: Plan, train: Int, column: Int) -> Bool {
   require 0 <= train < plan.rows.size and 0 <= column < plan.rows[train].size
 
   status = if is_sound(plan, train, column) { "covered" } else { "fault" }
-  says(line, plan.day.trips[plan.rows[train][column]], plan.day.trains[train].name, status)
+  says(line, plan.day.trip_of(plan.rows[train][column]), plan.day.trains[train].name, status)
 }
 
 fn working_lines(plan: Plan) -> List<Line> {
@@ -119,23 +119,24 @@ fn trip_line(train: Str, trip: Trip, status: Str, km_since_inspection: Str, faul
   ]
 }
 
-spec fn counts_agree(plan: Plan, trips: [Size], lines: [Line]) -> Bool {
+spec fn counts_agree(plan: Plan, row: [Duty], lines: [Line]) -> Bool {
   every at, trip in plan.day.trips {
-    lines.count(line => is_about(line, trip)) == trips.count(other => other == at)
+    lines.count(line => is_about(line, trip))
+      == row.count(duty => duty is :trip(other) and other == at)
   }
 }
 
 // No two trips share a number, so a line is never taken for another trip's.
-proof fn one_line_each(plan: Plan, trips: [Size], lines: [Line]) {
-  require lines.size == trips.size
-  require every at, trip in trips {
-    trip < plan.day.trips.size and is_about(lines[at], plan.day.trips[trip])
+proof fn one_line_each(plan: Plan, row: [Duty], lines: [Line]) {
+  require lines.size == row.size
+  require every at, duty in row {
+    plan.day.has_duty(duty) and is_about(lines[at], plan.day.trip_of(duty))
   }
 
-  claim counts_agree(plan, trips, lines)
+  claim counts_agree(plan, row, lines)
 
-  if trips.size > 0 {
-    one_line_each(plan, trips[..trips.size - 1], lines[..trips.size - 1])
+  if row.size > 0 {
+    one_line_each(plan, row[..row.size - 1], lines[..row.size - 1])
   }
 }
 

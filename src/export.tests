@@ -61,14 +61,15 @@ test "the workings read back in order with every detail, even with an awkward na
   day.trains[0].name = `=R,"1"`
   plan = small_day.plan_on(day, small_day.rows_text(drawn.plan()))
   lines = csv.rows(workings(plan), ',')
-  order = plan.rows.flat_map(row => copy row) + plan.uncovered()
+  order = plan.rows.flat_map(row => copy row) + plan.uncovered().map(trip => Duty.trip(trip))
   expect lines.size == 1 + order.size
-  for at, trip in order.map(trip => plan.day.trips[trip]) {
+  for at, trip in order.map(duty => plan.day.trip_of(duty)) {
     line = lines[1 + at]
     expect line[1..7].join(" ")
       == "{trip.number} {trip.from} {clock(trip.departs)} {trip.to} {clock(trip.arrives)} {trip.km}"
 
-    cell = plan.cell_of(order[at]) else continue
+    :trip(position) = order[at] else continue
+    cell = plan.cell_of(position) else continue
     (train, trips) = (plan.day.trains[cell.train], plan.trips_of(cell.train))
     expect csv.unescape_formula(line[0]) == train.name
     expect line[8] == "{checks.km_after(train, trips[..cell.column]) + trip.km}"

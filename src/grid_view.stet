@@ -2,9 +2,10 @@
 import extra/term_ui as ui
 import extra/tui { Frame, Style, display_width }
 import ./app { App }
-import ./plan { Cell }
+import ./plan { Cell, Plan }
 import ./styles
 import ./timetable { Timetable }
+import ./wording
 
 const page_rows = 10
 const km_width = 7
@@ -41,7 +42,7 @@ type Layout {
 fn Layout.new(app: App, width: Size) -> Layout {
   day: read Timetable = app.review.plan.day.value
   station_width = max(widest(day.stations, station => display_width(station.code)), 4) + 1
-  cell_width = max(widest(day.trips, trip => display_width(trip.number)), 3) + 2
+  cell_width = max(widest_label(app.review.plan), 3) + 2
   cars = max(widest(day.trains, train => display_width(train.name)), 5) + 1
   cells = cars + 5 + station_width + 1
 
@@ -65,6 +66,19 @@ fn Layout.new(app: App, width: Size) -> Layout {
 }
 
 fn Layout.left_of(self, column: Int) -> Int { @cells + (column - @first_column) * @cell_width }
+
+fn widest_label(plan: Plan) -> Int {
+  var width = widest(plan.day.trips, trip => display_width(trip.number))
+  for row in plan.rows {
+    for duty in row {
+      if duty is :run(_) {
+        width = max(width, display_width(wording.label(plan.day.trip_of(duty))))
+      }
+    }
+  }
+
+  width
+}
 
 fn widest<T>(items: [T], width: fn(T) -> Int) -> Int { items.map(width).max() else 0 }
 
@@ -128,9 +142,9 @@ fn draw_cell(edit frame: Frame, line: Int, app: App, cell: Cell, layout: Layout)
   plan = app.review.plan
   (text, style): (Text, Style) = match plan.rows[cell.train].get(cell.column) {
     none => ("·".pad_end(layout.cell_width - 2), styles.muted)
-    some(trip) if app.review.faults[cell.train][cell.column].is_empty() =>
-      (plan.day.trips[trip].number, styles.plain)
-    some(trip) => ("{plan.day.trips[trip].number}!", styles.bad)
+    some(duty) if app.review.faults[cell.train][cell.column].is_empty() =>
+      (wording.label(plan.day.trip_of(duty)), styles.plain)
+    some(duty) => ("{wording.label(plan.day.trip_of(duty))}!", styles.bad)
   }
 
   frame.put(layout.left_of(cell.column) + 1, line, text, Style {

@@ -13,7 +13,8 @@ pub fn text(plan: Plan) -> Text {
   var out = csv.Writer.for_programs(',', line_ending: :lf)
   out.write_header<Link>()
   for train, row in plan.rows {
-    for trip in row {
+    for duty in row {
+      :trip(trip) = duty else continue
       out.write_record(Link {
         train: plan.day.trains[train].name,
         trip: plan.day.trips[trip].number,

@@ -1,4 +1,6 @@
 // An evening on which trains end at TNA, and can run empty to KYN or to CLA, which inspects.
+import ./plan as plans { Plan }
+import ./small_day
 import ./timetable { Distance }
 import ./timetable_files { Files }
 
@@ -29,6 +31,10 @@ pub fn files(kms: [Distance] = [100], trips: [Str] = [], tomorrow: [Str] = []) -
     tomorrow: trips_header + trip_lines(tomorrow),
     routes,
   }
+}
+
+pub fn plan(rows: Str, kms: [Distance] = [100], trips: [Str] = [], tomorrow: [Str] = []) -> Plan {
+  small_day.plan_on(timetable_files.parse(files(kms, trips, tomorrow)), rows)
 }
 
 fn trip_lines(trips: [Str]) -> Text { trips.map(trip => "{trip},50,12,15\n").join("") }

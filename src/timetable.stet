@@ -2,9 +2,10 @@
 // the routes on which a train may run empty.
 
 pub const minutes_per_day = 24 * 60
+pub const last_minute = 2 * minutes_per_day - 1
 
 // Minutes since the service day's first midnight. The day runs on past the next one, as in 24:35.
-pub type Time = Int where 0 <= it < 2 * minutes_per_day
+pub type Time = Int where 0 <= it <= last_minute
 pub type Minutes = u16
 pub type Cars = u8 where it >= 1
 
@@ -34,6 +35,7 @@ pub data Train {
   limit_km: Distance,
 }
 
+// The checks see an empty run as a trip too. It has no number, and suits any length.
 pub data Trip {
   number: Text,
   from: Text,
@@ -46,6 +48,8 @@ pub data Trip {
   turnaround: Minutes,  // that of the station it leaves from
 } where departs < arrives
 
+pub fn Trip.is_empty_run(self) -> Bool { @number.is_empty() }
+
 // One way between two stations, for any train.
 pub data Route {
   from: Text,
@@ -54,6 +58,12 @@ pub data Route {
   km: Distance,
   turnaround: Minutes,  // that of the station it leaves from
 } where minutes > 0
+
+// An empty run, on the route at this position in the timetable.
+pub data Run { route: Size, departs: Time }
+
+// What a train does in one cell of its row. A trip is known by its position in the timetable.
+pub type Duty = trip(Size) | run(Run)
 
 pub data Timetable {
   stations: List<Station>,
@@ -81,7 +91,7 @@ pub spec fn has_station(stations: [Station], code: Str) -> Bool {
 pub spec fn are_listed_well(trips: [Trip], stations: [Station]) -> Bool {
   trips.all_distinct(trip => trip.number)
     and are_in_order(trips)
-    and trips.all(trip => agrees_with_stations(trip, stations))
+    and trips.all(trip => agrees_with_stations(trip, stations) and not trip.is_empty_run())
 }
 
 pub spec fn are_in_order(trips: [Trip]) -> Bool {
@@ -104,6 +114,39 @@ pub spec fn joins_two_stations(route: Route, stations: [Station]) -> Bool {
   stations.any(station => station.code == route.from and station.turnaround == route.turnaround)
     and has_station(stations, route.to)
     and route.from != route.to
+}
+
+// A run has to be on one of the routes, and to arrive by 47:59.
+pub fn Timetable.has_duty(self, duty: Duty) -> Bool {
+  match duty {
+    :trip(at) => at < @trips.size
+    :run(run) =>
+      run.route < @routes.size and run.departs + @routes[run.route].minutes <= last_minute
+  }
+}
+
+pub fn Timetable.trip_of(self, duty: Duty) -> Trip {
+  require @has_duty(duty)
+
+  match duty {
+    :trip(at) => @trips[at]
+    :run(Run { route, departs }) => {
+      Route { from, to, minutes, km, turnaround } = @routes[route]
+      arrives = departs + minutes
+      Trip { number: "", from, departs, to, arrives, km, min_cars: 1, max_cars: 255, turnaround }
+    }
+  }
+}
+
+// Rows are in this order: by departure, and within a minute, the trips as they're listed and then
+// the runs.
+pub fn Timetable.rank(self, duty: Duty) -> (Time, Size) {
+  require @has_duty(duty)
+
+  match duty {
+    :trip(at) => (@trips[at].departs, at)
+    :run(run) => (run.departs, @trips.size)
+  }
 }
 
 pub fn Timetable.find_trip(self, number: Str) -> Size? {

@@ -82,6 +82,7 @@ fn parse_trips(file: Str, text: Str, stations: [Station]) -> List<Trip> {
     invariant trips.all(listed => seen.has(listed.number))
     invariant trips.all_distinct(listed => listed.number)
     invariant trips.all(listed => timetable.agrees_with_stations(listed, stations))
+    invariant trips.all(listed => not listed.is_empty_run())
 
     (departs, arrives) = (time(row, "departs"), time(row, "arrives"))
     if arrives <= departs {

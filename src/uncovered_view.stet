@@ -33,8 +33,8 @@ pub fn show(review: Review, edit selected: Size) -> Cell? {
 
 fn cells_that_fit(plan: Plan, trip: Size) -> List<Cell> {
   var cells = List<Cell>()
-  for train, row in plan.rows {
-    column = row.count(other => other < trip)
+  for train in 0..plan.rows.size {
+    column = plan.column_for(train, :trip(trip))
     if checks.fits(plan.day.trains[train], plan.trips_of(train), column, plan.day.trips[trip]) {
       cells.push(Cell { train, column })
     }

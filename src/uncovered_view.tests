@@ -36,7 +36,7 @@ test "the page lists just the trips that are in no row, on any day" (drawn: Draw
   screen = desk.press("\t\t")
   for at, trip in plan.day.trips {
     times_listed = screen.lines().count(line => line.starts_with("{trip.number} "))
-    expect times_listed + plan.rows.count(row => row.has(at)) == 1
+    expect times_listed + plan.rows.count(row => row.has(:trip(at))) == 1
   }
 }
 

@@ -4,6 +4,8 @@ import ./drawn_day { DrawnDay }
 import ./exchange
 import ./night as nights { Night }
 import ./plan
+import ./run_day
+import ./small_day
 
 test "each row shows a train's trips and its night" {
   var desk = Desk.new(all_covered)
@@ -102,6 +104,51 @@ test "a trip is removed, and that's undone and redone" {
   expect desk.press("z").contains("│ 101 102 ·") and desk.screen.app.cursor.train == 0
   expect desk.press("z").contains("There's nothing to undo.")
   expect desk.press("Z").contains("1 uncovered")
+}
+
+test "a run has its own cell, and counts towards the night" {
+  var desk = Desk.on(run_day.plan("101 TNA→CLA@22:05", [7940]))
+  screen = desk.press(right)
+  expect screen.contains("R1 12 KYN │ 101 →CLA · │ CLA 8,008 booked")
+  expect screen.contains("Then →CLA TNA 22:05 → CLA 22:30 · 18 km · empty run")
+}
+
+test "a run stays as it is when the trip before it goes, and is marked until that's back" {
+  var desk = Desk.on(run_day.plan("101 TNA→CLA@22:05"))
+  screen = desk.press("{delete}{end}f")
+  expect screen.contains("1 uncovered 1 fault ") and screen.contains("│ →CLA! ·")
+  expect screen.contains("! the run to CLA leaves from TNA, but R1 is at KYN")
+  expect desk.rows() == "TNA→CLA@22:05"
+  expect desk.press("101\r").contains("0 uncovered 0 faults")
+}
+
+test "a run is checked for its turnaround and the limit, and suits any length" {
+  var desk = Desk.on(run_day.plan("101 TNA→CLA@22:04", [8533]))
+  screen = desk.press("f")
+  expect screen.contains("! R1 has 4 min to turn for the run to CLA, and needs 5")
+  expect screen.contains("! the run to CLA takes R1 1 km past its inspection limit")
+
+  var day = copy run_day.plan("").day.value
+  (day.trains[0].cars, day.trains[0].starts_at) = (each(1, 255), "TNA")
+  desk = Desk.on(small_day.plan_on(day, "TNA→CLA@00:00"))
+  expect desk.press("").contains("0 faults")
+}
+
+test "Del deletes a run outright, and that's undone and redone" {
+  var desk = Desk.on(run_day.plan("101 TNA→CLA@22:05"))
+  screen = desk.press("{each(right, end)}{delete}")
+  expect screen.contains("0 uncovered") and screen.contains("The run to CLA is deleted.")
+  expect desk.rows() == "101"
+  _ = desk.press("z")
+  expect desk.rows() == "101 TNA→CLA@22:05"
+  _ = desk.press("Z")
+  expect desk.rows() == "101"
+}
+
+test "a run can't be typed or found by its label" {
+  var desk = Desk.on(run_day.plan("101 TNA→CLA@22:05"))
+  expect desk.press("\r→CLA\r").contains("There's no trip →CLA.")
+  expect desk.press("\x1b/→CLA\r").contains("There's no trip or train →CLA.")
 }
 
 test "Backspace at the end of a row removes its last trip" {

@@ -8,23 +8,34 @@ fn lengths(trip: Trip) -> Text {
   "{trip.min_cars} to {trip.max_cars} cars"
 }
 
+// What a trip or a run is called in a cell of the grid.
+pub fn label(trip: Trip) -> Text {
+  if trip.is_empty_run() { "→{trip.to}" } else { trip.number }
+}
+
+// What it's called in a sentence.
+pub fn name(trip: Trip) -> Text {
+  if trip.is_empty_run() { "the run to {trip.to}" } else { trip.number }
+}
+
 pub fn journey(trip: Trip) -> Text {
   "{trip.from} {clock(trip.departs)} → {trip.to} {clock(trip.arrives)}"
 }
 
 pub fn trip_details(trip: Trip) -> Text {
-  "{journey(trip)} · {km_text(trip.km)} km · {lengths(trip)}"
+  kind = if trip.is_empty_run() { "empty run" } else { lengths(trip) }
+  "{journey(trip)} · {km_text(trip.km)} km · {kind}"
 }
 
 pub fn fault(train: Train, trip: Trip, found: Fault) -> Text {
   match found {
-    :wrong_station(at) => "{trip.number} leaves from {trip.from}, but {train.name} is at {at}"
+    :wrong_station(at) => "{name(trip)} leaves from {trip.from}, but {train.name} is at {at}"
     :no_time_to_turn(minutes) if minutes < 0 =>
-      "{trip.number} leaves {-minutes} min before {train.name} arrives"
+      "{name(trip)} leaves {-minutes} min before {train.name} arrives"
     :no_time_to_turn(minutes) =>
-      "{train.name} has {minutes} min to turn for {trip.number}, and needs {trip.turnaround}"
-    :wrong_length => "{trip.number} takes {lengths(trip)}, and {train.name} has {train.cars}"
-    :over_limit(by) => "{trip.number} takes {train.name} {km_text(by)} km past its inspection limit"
+      "{train.name} has {minutes} min to turn for {name(trip)}, and needs {trip.turnaround}"
+    :wrong_length => "{name(trip)} takes {lengths(trip)}, and {train.name} has {train.cars}"
+    :over_limit(by) => "{name(trip)} takes {train.name} {km_text(by)} km past its inspection limit"
   }
 }
 
