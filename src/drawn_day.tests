@@ -2,11 +2,12 @@
 // often meet, places often run out, and times and distances often tie.
 import ./plan as plans { Plan }
 import ./timetable {
-  Cars, Distance, Route, Sidings, Station, Timetable, Train, Trip, minutes_per_day,
+  Cars, Distance, Route, Run, Sidings, Station, Timetable, Train, Trip, minutes_per_day,
 }
 
 const codes = ["A", "B", "C"]
 const train_count = 6
+const first_slot_today = minutes_per_day - 10
 
 type Few = u8 where it < 4
 type Place = Size where it < 3
@@ -29,6 +30,7 @@ type DrawnStation {
 type DrawnTrain { is_long: Bool, starts_at: Place, km: Few, due_km: Few, grace_km: Few }
 type DrawnTrip { from: Place, to: Place, slot: Few, minutes: Few, km: Few, lengths: Lengths }
 type DrawnRoute { is_missing: Bool, minutes: Few, km: Few }
+type DrawnRun { train: TrainId, route: u8, slot: Few }
 
 pub type DrawnDay {
   stations: [DrawnStation; 3],
@@ -36,13 +38,14 @@ pub type DrawnDay {
   trips: [(DrawnTrip, TrainId?); 8],
   tomorrow: [DrawnTrip; 4],
   routes: [DrawnRoute; 6],  // two from each station
+  runs: [DrawnRun?; 4],
 }
 
 pub fn DrawnDay.timetable(self) -> Timetable {
   stations = List.filled_by(@stations.size, at => @stations[at].station(codes[at]))
   trains = List.filled_by(@trains.size, at => @trains[at].train("R{at + 1}"))
   trips = List.filled_by(@trips.size, at => {
-    @trips[at].0.trip("{101 + at}", minutes_per_day - 10, stations)
+    @trips[at].0.trip("{101 + at}", first_slot_today, stations)
   })
 
   tomorrow = List.filled_by(@tomorrow.size, at => @tomorrow[at].trip("{201 + at}", 0, stations))
@@ -63,6 +66,16 @@ pub fn DrawnDay.plan(self) -> Plan {
     if worker is some(train) { built.assign(train, trip) }
   }
 
+  routes = built.day.routes.size
+  for drawn in @runs {
+    some(DrawnRun { train, route, slot }) = drawn else continue
+    if routes == 0 { break }
+
+    // No two runs are alike, so that a test can follow one from train to train.
+    run = Run { route: route % routes, departs: first_slot_today + 4 * slot }
+    if not built.rows.any(row => row.has(:run(run))) { _ = built.add_run(train, run) }
+  }
+
   built
 }
 
@@ -71,6 +84,7 @@ pub fn DrawnDay.crowded(take self) -> DrawnDay {
   for edit train in @trains { train.starts_at = 0 }
   for edit trip in @trips { (trip.0.from, trip.0.to) = (0, 0) }
   for edit trip in @tomorrow { trip.from = 0 }
+  for edit run in @runs { run = none }  // A run would leave the station.
   self
 }
 

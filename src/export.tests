@@ -1,5 +1,6 @@
 import ./drawn_day { DrawnDay }
 import ./plain_day
+import ./plan as plans
 import ./small_day
 
 test "the workings give each train's trips, their faults, and what's uncovered" {
@@ -62,14 +63,18 @@ test "the workings read back in order with every detail, even with an awkward na
   plan = small_day.plan_on(day, small_day.rows_text(drawn.plan()))
   lines = csv.rows(workings(plan), ',')
   order = plan.rows.flat_map(row => copy row) + plan.uncovered().map(trip => Duty.trip(trip))
+  var cells = List<plans.Cell>()
+  for train, row in plan.rows {
+    for column in 0..row.size { cells.push(plans.Cell { train, column }) }
+  }
+
   expect lines.size == 1 + order.size
   for at, trip in order.map(duty => plan.day.trip_of(duty)) {
     line = lines[1 + at]
     expect line[1..7].join(" ")
       == "{trip.number} {trip.from} {clock(trip.departs)} {trip.to} {clock(trip.arrives)} {trip.km}"
 
-    :trip(position) = order[at] else continue
-    cell = plan.cell_of(position) else continue
+    cell = cells.get(at) else continue
     (train, trips) = (plan.day.trains[cell.train], plan.trips_of(cell.train))
     expect csv.unescape_formula(line[0]) == train.name
     expect line[8] == "{checks.km_after(train, trips[..cell.column]) + trip.km}"

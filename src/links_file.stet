@@ -1,27 +1,43 @@
-// The saved plan: a CSV file with a line for each trip that has a train.
+// The saved plan: a CSV file with a line for each trip that has a train, and for each empty run.
 import csv
 import ./plan { Plan }
-import ./sheet
-import ./timetable { Timetable }
+import ./sheet { Row }
+import ./timetable { Run, Timetable, clock }
+import ./timetable_files
 
 pub const name = "links.csv"
 
 data Link { train: Text, trip: Text }
 Link is csv.Csv { is_saved = true }
 
+// A line while the plan has a run. It has either a trip or the other three.
+data WideLink { train: Text, trip: Text = "", from: Text = "", departs: Text = "", to: Text = "" }
+WideLink is csv.Csv { is_saved = true }
+
 pub fn text(plan: Plan) -> Text {
-  var out = csv.Writer.for_programs(',', line_ending: :lf)
-  out.write_header<Link>()
-  for train, row in plan.rows {
+  var links = List<WideLink>()
+  for at, row in plan.rows {
+    train = plan.day.trains[at].name
     for duty in row {
-      :trip(trip) = duty else continue
-      out.write_record(Link {
-        train: plan.day.trains[train].name,
-        trip: plan.day.trips[trip].number,
-      }) catch _ {
-        panic("two texts can always be written")
-      }
+      links.push(match duty {
+        :trip(trip) => WideLink { train, trip: plan.day.trips[trip].number }
+        :run(run) => {
+          route = plan.day.routes[run.route]
+          WideLink { train, from: route.from, departs: clock(run.departs), to: route.to }
+        }
+      })
     }
+  }
+
+  if links.any(link => link.trip.is_empty()) { return csv_text(links) }
+  csv_text(links.map(link => Link { train: link.train, trip: link.trip }))
+}
+
+fn csv_text<T: csv.Csv>(links: [T]) -> Text {
+  var out = csv.Writer.for_programs(',', line_ending: :lf)
+  out.write_header<T>()
+  for link in links {
+    out.write_record(link) catch _ { panic("texts can always be written") }
   }
 
   out.take_text()
@@ -36,6 +52,11 @@ pub fn parse(take day: Timetable, saved: Str) -> Plan {
   for row in sheet.read_rows(name, saved, ["train", "trip"]) {
     train = plan.day.find_train(row.cell("train"))
       else fail row.error("train \"{row.cell("train")}\" isn't in trains.csv")
+    if row.cell("trip").is_empty() and ["from", "departs", "to"].all(column => row.has(column)) {
+      _ = plan.add_run(train, parse_run(plan.day.value, row))
+      continue
+    }
+
     trip = plan.day.find_trip(row.cell("trip"))
       else fail row.error("trip \"{row.cell("trip")}\" isn't in trips.csv")
     if plan.cell_of(trip) is not none { fail row.error("trip {row.cell("trip")} is listed twice") }
@@ -43,4 +64,13 @@ pub fn parse(take day: Timetable, saved: Str) -> Plan {
   }
 
   plan
+}
+
+fn parse_run(day: Timetable, row: Row) -> Run {
+  (from, to) = (row.cell("from"), row.cell("to"))
+  route = day.routes.find_where(route => route.from == from and route.to == to)
+    else fail row.error("the route from \"{from}\" to \"{to}\" isn't in routes.csv")
+  run = Run { route, departs: timetable_files.time(row, "departs") }
+  if not day.has_duty(:run(run)) { fail row.error("the run to {to} would arrive after 47:59") }
+  run
 }

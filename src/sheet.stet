@@ -28,6 +28,9 @@ pub fn read_rows(file: Str, text: Str, columns: [Str]) -> List<Row> {
     }
   }
 
+  var times_named = Map<Text, Int>()
+  for name in header.cells { times_named.increment(name) }
+
   var rows = List<Row>()
   for line in lines[1..] {
     if line.cells.size != header.cells.size {
@@ -36,7 +39,10 @@ pub fn read_rows(file: Str, text: Str, columns: [Str]) -> List<Row> {
     }
 
     var cells = Map<Text, Text>()
-    for at, name in header.cells { cells[name] = line.cells[at] }
+    for at, name in header.cells {
+      if times_named[name] == 1 { cells[name] = line.cells[at] }
+    }
+
     rows.push(Row { file, line: line.number, cells })
   }
 
@@ -59,8 +65,11 @@ fn read_lines(file: Str, text: Str) -> List<Line> {
 
 pub fn Row.error(self, reason: Str) -> BadFile { BadFile { file: @file, line: @line, reason } }
 
+// Whether the file has just one column with this name.
+pub fn Row.has(self, column: Str) -> Bool { @cells.has(column) }
+
 pub fn Row.cell(self, column: Str) -> Str {
-  @cells.get(column) else panic("read_rows was asked for this column")
+  @cells.get(column) else panic("read_rows or `has` was asked for this column")
 }
 
 // Parses a cell. `expected` finishes the sentence "This column must be …".

@@ -155,7 +155,7 @@ fn number(row: Row, column: Str) -> u16 {
 
 fn cars(row: Row, column: Str) -> Cars { row.parse(column, "from 1 to 255", parse_cars) }
 
-fn time(row: Row, column: Str) -> Time {
+pub fn time(row: Row, column: Str) -> Time {
   row.parse(column, "a time from 00:00 to 47:59", timetable.parse_time)
 }
 

@@ -33,7 +33,7 @@ fn grid_line(shown: plan.Plan, tonight: Night, at: Size) -> Text {
     after = exchange.make(shown, plan.Cell { train: 0, column: 0 }, plan.Cell { train: at, column })
     line.add(if after is none { " " } else { "⇄" })
     trip = trips.get(column) else break
-    line.add(trip.number)
+    line.add(if trip.number == "" { "→{trip.to}" } else { trip.number })
     line.add(if checks.faults(train, trips[..column], trip).is_empty() { " " } else { "!" })
   }
 
