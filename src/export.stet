@@ -15,7 +15,7 @@ const workings_header: Line = [
   "faults",
 ]
 
-// A line for every trip: train by train, and then the uncovered ones.
+// A line for every trip and run: train by train, and then the uncovered trips.
 pub fn workings(plan: Plan) -> Text {
   claim reads_as(result, workings_header, working_lines(plan))
 
@@ -31,12 +31,24 @@ spec fn says(line: [Text], trip: Trip, train: Str, status: Str) -> Bool {
 spec fn says_worked(line: [Text], plan: Plan, train: Int, column: Int) -> Bool {
   require 0 <= train < plan.rows.size and 0 <= column < plan.rows[train].size
 
-  status = if is_sound(plan, train, column) { "covered" } else { "fault" }
-  says(line, plan.day.trip_of(plan.rows[train][column]), plan.day.trains[train].name, status)
+  duty = plan.rows[train][column]
+  if_sound = if duty is :run(_) { "empty" } else { "covered" }
+  status = if is_sound(plan, train, column) { if_sound } else { "fault" }
+  says(line, plan.day.trip_of(duty), plan.day.trains[train].name, status)
 }
 
+spec fn is_about_a_run(line: [Text]) -> Bool {
+  line.size == 10 and line[1] == "" and line[7] != "uncovered"
+}
+
+spec fn count_runs(row: [Duty]) -> Int { row.count(duty => duty is :run(_)) }
+
 fn working_lines(plan: Plan) -> List<Line> {
-  claim every line in result { plan.day.trips.any(trip => is_about(line, trip)) }
+  claim every line in result {
+    is_about_a_run(line) or plan.day.trips.any(trip => is_about(line, trip))
+  }
+
+  claim result.count(line => is_about_a_run(line)) == plan.rows.sum(row => count_runs(row))
 
   // Each trip has one line, and that gives its train or says that it's uncovered.
   claim every trip in plan.day.trips { result.count(line => is_about(line, trip)) == 1 }
@@ -50,7 +62,12 @@ fn working_lines(plan: Plan) -> List<Line> {
 
   var lines = List<Line>()
   for train in 0..plan.rows.size {
-    invariant every line in lines { plan.day.trips.any(trip => is_about(line, trip)) }
+    invariant every line in lines {
+      is_about_a_run(line) or plan.day.trips.any(trip => is_about(line, trip))
+    }
+
+    invariant lines.count(line => is_about_a_run(line))
+      == plan.rows[..train].sum(row => count_runs(row))
     invariant every at, trip in plan.day.trips {
       lines.count(line => is_about(line, trip)) == times_worked(plan.rows[..train], at)
     }
@@ -73,13 +90,15 @@ fn row_lines(plan: Plan, at: Size) -> List<Line> {
   claim result.size == plan.rows[at].size
   claim every column, line in result { says_worked(line, plan, at, column) }
   claim counts_agree(plan, plan.rows[at], result)
+  claim result.count(line => is_about_a_run(line)) == count_runs(plan.rows[at])
 
   (train, trips) = (plan.day.trains[at], plan.trips_of(at))
   var lines = List<Line>()
   for column, faults in checks.row_faults(train, trips) {
     invariant lines.size == column
 
-    status = if faults.is_empty() { "covered" } else { "fault" }
+    if_sound = if trips[column].is_empty_run() { "empty" } else { "covered" }
+    status = if faults.is_empty() { if_sound } else { "fault" }
     km = checks.km_after(train, trips[..column + 1]).text()
     reasons = faults.map(fault => wording.fault(train, trips[column], fault)).join("; ")
     lines.push(trip_line(train.name, trips[column], status, km, reasons))

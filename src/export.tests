@@ -1,6 +1,7 @@
 import ./drawn_day { DrawnDay }
 import ./plain_day
 import ./plan as plans
+import ./run_day
 import ./small_day
 
 test "the workings give each train's trips, their faults, and what's uncovered" {
@@ -13,6 +14,23 @@ test "the workings give each train's trips, their faults, and what's uncovered" 
     ,301,KYN,05:10,CSMT,06:15,53.20,uncovered,,
     ,202,CSMT,06:45,KYN,08:05,53.20,uncovered,,
     """
+}
+
+test "a run has a line in its place, with no trip, and counts towards the night" {
+  plan = run_day.plan("101 TNA→CLA@22:05", [7990])
+  expect workings(plan).lines()[1..] == [
+    "R1,101,KYN,21:00,TNA,22:00,50.00,covered,8040.00,",
+    "R1,,TNA,22:05,CLA,22:30,18.00,empty,8058.00,",
+  ]
+
+  expect stabling(plan).lines()[1..] == ["R1,12,CLA,8058.00,yes,booked,,ok"]
+}
+
+test "a run with a fault says so, and is never uncovered" {
+  expect workings(run_day.plan("TNA→CLA@22:05")).lines()[1..] == [
+    `R1,,TNA,22:05,CLA,22:30,18.00,fault,118.00,"the run to CLA leaves from TNA, but R1 is at KYN"`,
+    ",101,KYN,21:00,TNA,22:00,50.00,uncovered,,",
+  ]
 }
 
 test "the stabling gives each train's night, and the departures that have no train" {
