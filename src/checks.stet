@@ -98,7 +98,9 @@ pub fn fits(train: Train, trips: [Trip], column: Size, trip: Trip) -> Bool {
     }
   }
 
-  is_late = trips.get(column) is some(next) and next.departs - trip.arrives < next.turnaround
+  is_late = trips.get(column) is some(next) and not is_in_time(trip, next)
   has_distance = km_after(train, trips) + trip.km <= train.limit_km
   not is_late and has_distance and faults(train, trips[..column], trip).is_empty()
 }
+
+pub fn is_in_time(trip: Trip, next: Trip) -> Bool { next.departs - trip.arrives >= next.turnaround }
