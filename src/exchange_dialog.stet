@@ -4,19 +4,15 @@ import extra/term_ui as ui
 import ./app { App }
 import ./checks
 import ./exchange
-import ./night { Night, Problem }
 import ./plan { Cell, Plan }
+import ./preview { Preview }
 import ./styles
 import ./timetable { clock }
 import ./wording
 
 const shown_offers = 5
-const scroll_rows = 4
 
 type Offer { own: Cell, other: Cell, problems_after: Size }
-
-// The plan and the night as they would be after the selected offer.
-type Preview { plan: Plan, night: Night, problems: List<Problem> }
 
 pub type Chooser {
   title: Text,
@@ -50,7 +46,7 @@ fn Chooser.new(plan: Plan, title: Str, cells: [Cell], take refusals: List<Text>)
   var offers = List<Offer>()
   for own in cells {
     for other in exchange.meetings(plan, own).offers {
-      offers.push(Offer { own, other, problems_after: preview(plan, own, other).problems.size })
+      offers.push(Offer { own, other, problems_after: preview_of(plan, own, other).problems.size })
     }
   }
 
@@ -60,15 +56,13 @@ fn Chooser.new(plan: Plan, title: Str, cells: [Cell], take refusals: List<Text>)
   chooser
 }
 
-fn preview(plan: Plan, own: Cell, other: Cell) -> Preview {
-  after = exchange.make(plan, own, other) else panic("it was offered")
-  night = Night.new(after)
-  Preview { problems: night.problems(plan.day.value), night, plan: after }
+fn preview_of(plan: Plan, own: Cell, other: Cell) -> Preview {
+  Preview.new(exchange.make(plan, own, other) else panic("it was offered"))
 }
 
 fn Chooser.select(edit self, plan: Plan, at: Size) {
   @selected = at
-  @preview = Frozen.of(preview(plan, @offers[at].own, @offers[at].other))
+  @preview = Frozen.of(preview_of(plan, @offers[at].own, @offers[at].other))
 }
 
 // Returns whether the dialog is finished.
@@ -101,20 +95,8 @@ fn Chooser.show_offers(edit self, app: App) {
   if selected != @selected { @select(app.review.plan, selected) }
 }
 
-// The preview and the refusals can be of any length, so they wrap and scroll.
 fn Chooser.show_details(self, app: App) {
-  name = "details {@selected}"  // Each offer's details start at the top.
-  ui.intercept_keys(event => {
-    match event {
-      :key(:page_up, :plain) => ui.scroll_by(name, -scroll_rows)
-      :key(:page_down, :plain) => ui.scroll_by(name, scroll_rows)
-      else => return false
-    }
-
-    true
-  })
-
-  ui.scroll(name, takes_focus: false, () => {
+  preview.scroll("details {@selected}", () => {
     if @preview is some(after) {
       show_preview(app, @offers[@selected], after.value)
       if not @refusals.is_empty() { ui.separator() }
@@ -140,29 +122,9 @@ fn trip_at(plan: Plan, cell: Cell) -> Text {
 }
 
 fn show_preview(app: App, offer: Offer, after: Preview) {
-  (day, before) = (app.review.plan.day.value, app.review)
-  for train in [offer.own.train, offer.other.train] {
-    name = day.trains[train].name
-    ui.text("{name} now    {wording.night_of(day, before.night, train)}", style: styles.muted)
-    ui.text("{name} after  {wording.night_of(day, after.night, train)}")
-  }
-
+  for cell in [offer.own, offer.other] { after.show_night(app.review.value, cell.train) }
   for cell in [offer.own, offer.other] { show_carried_faults(after.plan, cell) }
-
-  // Problems are compared by their words, since those name the station too.
-  had = before.problems.map(problem => wording.problem(day, before.night, problem))
-  has = after.problems.map(problem => wording.problem(day, after.night, problem))
-  for problem in has.filter(text => not had.has(text)) {
-    ui.text("Causes: {problem}", style: styles.bad)
-  }
-
-  for problem in had.filter(text => not has.has(text)) {
-    ui.text("Solves: {problem}", style: styles.good)
-  }
-
-  if had == has {
-    ui.text("It solves no problem tonight, and causes none.", style: styles.muted)
-  }
+  after.show_problems(app.review.value)
 }
 
 // After an exchange at this cell, the rest of its row is what the train has taken over.
