@@ -1,7 +1,9 @@
 // The state of the interface, and what the user can do to it. There are no ports here.
+import ./empty_runs
 import ./exchange { Meetings }
 import ./plan { Cell, Plan }
 import ./review { Review }
+import ./timetable { Run }
 
 // A plan to go back to, with the cell at which it was changed.
 type Version { plan: Frozen<Plan>, cursor: Cell }
@@ -84,6 +86,16 @@ pub fn App.exchange(edit self, own: Cell, other: Cell) {
   @notice = "{names} have exchanged the rest of their days. z undoes it."
   @move_to(own.train, own.column)
   @change_to(plan)
+}
+
+// The cursor moves past the run, which is where another could follow on from it.
+pub fn App.add_run(edit self, cell: Cell, run: Run) {
+  plan = empty_runs.make(@review.plan, cell, run) else panic("only an offer is taken")
+  (train, route) = (plan.day.trains[cell.train], plan.day.routes[run.route])
+  @notice = "{train.name} runs empty from {route.from} to {route.to}. z undoes it."
+  @move_to(cell.train, cell.column)
+  @change_to(plan)
+  @move_by(0, 1)
 }
 
 pub fn App.undo(edit self) {

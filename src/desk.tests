@@ -38,3 +38,11 @@ pub fn Desk.press(edit self, keys: Str) -> Text {
 }
 
 pub fn Desk.rows(self) -> Text { small_day.rows_text(@screen.app.review.plan) }
+
+// The lines in the dialog that's on the screen, without its borders.
+pub fn dialog_lines(screen: Str) -> List<Text> {
+  screen.replace("┃", "│").lines().filter_map(line => {
+    (_, inside) = line.cut_text("│")
+    copy (try inside).cut_text("│").0.trim()
+  })
+}

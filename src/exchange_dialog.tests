@@ -1,4 +1,4 @@
-import ./desk as desks { Desk, all_covered, down, end, page_down, right }
+import ./desk as desks { Desk, all_covered, dialog_lines, down, end, page_down, right }
 import ./drawn_day { DrawnDay }
 import ./plain_day
 import ./review
@@ -175,14 +175,6 @@ test "each offer names the trips from which the rows really change" (drawn: Draw
     expect offer.contains("give {first_only_in(before, after, train)} ")
     expect offer.contains("take {first_only_in(after, before, train)} ")
   }
-}
-
-// The lines in the dialog that's on the screen, without its borders.
-fn dialog_lines(screen: Str) -> List<Text> {
-  screen.replace("┃", "│").lines().filter_map(line => {
-    (_, inside) = line.cut_text("│")
-    copy (try inside).cut_text("│").0.trim()
-  })
 }
 
 // The preview of giving R1 the row of R2, whose second trip is 202.

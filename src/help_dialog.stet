@@ -6,9 +6,10 @@ const keys = """
   Arrows      move, as do Home, End, PgUp and PgDn
   0-9         type a trip's number, to add it to this row
   Enter       the same, or pick an uncovered trip that fits here
-  Del, Bksp   remove this trip
+  Del, Bksp   remove this trip, or delete this run
   x           exchange this trip and the rest with another train
   X           compare the exchanges at all of this train's stops
+  r           run this train empty from here
   f           go to the next fault
   /           find a trip or a train
   z, Z        undo, redo
@@ -18,6 +19,7 @@ const keys = """
 
   !           a fault, no siding, or a missed inspection
   ⇄           a train that this one can exchange with here
+  →           an empty run to that station
   ‹ ›         the row goes on
   """
 

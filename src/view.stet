@@ -8,10 +8,11 @@ import ./find_dialog { Finder }
 import ./grid_view
 import ./help_dialog
 import ./night_view
+import ./run_dialog { RunChooser }
 import ./styles
 import ./uncovered_view
 
-pub type Dialog = entry(Entry) | exchange(Chooser) | find(Finder) | help
+pub type Dialog = entry(Entry) | exchange(Chooser) | run(RunChooser) | find(Finder) | help
 
 pub table Page | title: Str  | keys: Str {
   workings     | "Workings"  | "0-9 add  Del remove  x exchange  z undo"
@@ -73,6 +74,7 @@ fn workings(edit screen: Screen) {
 
   if ui.is_pressed(:char('x')) { screen.dialog = :exchange(Chooser.at_cursor(screen.app)) }
   if ui.is_pressed(:char('X')) { screen.dialog = :exchange(Chooser.along_row(screen.app)) }
+  if ui.is_pressed(:char('r')) { screen.dialog = :run(RunChooser.at_cursor(screen.app)) }
   if ui.is_pressed(:char('/')) { screen.dialog = :find(Finder.new()) }
   if ui.is_pressed(:enter) { screen.dialog = :entry(Entry.new(screen.app, "")) }
   for digit in "0123456789".chars {
@@ -97,6 +99,7 @@ fn show_dialog(edit screen: Screen) {
   is_done = match edit dialog {
     :entry(entry) => entry.show(edit screen.app)
     :exchange(chooser) => chooser.show(edit screen.app)
+    :run(chooser) => chooser.show(edit screen.app)
     :find(finder) => finder.show(edit screen.app)
     :help => help_dialog.show()
   }

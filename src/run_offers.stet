@@ -1,0 +1,36 @@
+// Compares empty runs by the faults and the night problems that each would leave.
+import ./checks
+import ./empty_runs
+import ./plan { Cell, Plan }
+import ./preview { Preview }
+import ./review { Review }
+import ./timetable { Run }
+
+// The counts are those of the whole plan.
+pub data Offer { cell: Cell, run: Run, faults_after: Size, problems_after: Size }
+
+// These runs from one cell, with the best first.
+pub fn at_cell(review: Review, cell: Cell, runs: [Run]) -> List<Offer> {
+  best_first(review.plan, runs.map(run => weigh(review, cell, run)))
+}
+
+fn weigh(review: Review, cell: Cell, run: Run) -> Offer {
+  after = preview_of(review.plan, cell, run)
+  row = checks.row_faults(after.plan.day.trains[cell.train], after.plan.trips_of(cell.train))
+  in_other_rows = review.faulty_cells().count(other => other.train != cell.train)
+  faults_after = in_other_rows + row.count(found => not found.is_empty())
+  Offer { cell, run, faults_after, problems_after: after.problems.size }
+}
+
+pub fn preview_of(plan: Plan, cell: Cell, run: Run) -> Preview {
+  Preview.new(empty_runs.make(plan, cell, run) else panic("it was offered"))
+}
+
+fn best_first(plan: Plan, take offers: List<Offer>) -> List<Offer> {
+  offers.sort_by(offer => {
+    km = plan.day.routes[offer.run.route].km
+    (offer.faults_after, offer.problems_after, km, offer.cell.train, offer.run.route)
+  })
+
+  offers
+}
