@@ -10,6 +10,7 @@ const keys = """
   x           exchange this trip and the rest with another train
   X           compare the exchanges at all of this train's stops
   r           run this train empty from here
+  R           compare the runs that would help the night
   f           go to the next fault
   /           find a trip or a train
   z, Z        undo, redo

@@ -13,8 +13,10 @@ import ./wording
 
 const shown_offers = 5
 
+pub type Scope = cursor | fleet
+
 pub type RunChooser {
-  title: Text,
+  scope: Scope,
   typed: Text = "",
   offers: List<Offer> = [],
   refusals: List<Text> = [],
@@ -22,12 +24,18 @@ pub type RunChooser {
   preview: Frozen<Preview>? = none,
 }
 
-// The runs from the stop before the cursor's cell.
-pub fn RunChooser.at_cursor(app: App) -> RunChooser {
-  train = app.review.plan.day.trains[app.cursor.train]
-  var chooser = RunChooser { title: "Run {train.name} empty from {cursor_station(app)}" }
+pub fn RunChooser.new(app: App, scope: Scope) -> RunChooser {
+  var chooser = RunChooser { scope }
   chooser.list_offers(app)
   chooser
+}
+
+fn RunChooser.title(self, app: App) -> Text {
+  train = app.review.plan.day.trains[app.cursor.train]
+  match @scope {
+    :cursor => "Run {train.name} empty from {cursor_station(app)}"
+    :fleet => "Run any train empty at the end of its day"
+  }
 }
 
 fn cursor_station(app: App) -> Text {
@@ -43,14 +51,21 @@ fn RunChooser.not_before(self) -> Time? {
 fn RunChooser.list_offers(edit self, app: App) {
   (@offers, @refusals, @selected, @preview) = ([], [], 0, none)
   not_before = @not_before() else return
+  match @scope {
+    :cursor => @list_at_cursor(app, not_before)
+    :fleet => @offers = run_offers.for_fleet(app.review.value, not_before)
+  }
+
+  if not @offers.is_empty() { @select(app, 0) }
+}
+
+fn RunChooser.list_at_cursor(edit self, app: App, not_before: Time) {
   plan = app.review.plan
   found = empty_runs.choices(plan, app.cursor, not_before)
   @offers = run_offers.at_cell(app.review.value, app.cursor, found.offers)
   @refusals = found.refused.map(((route, refusal)) => {
     explain(plan.day.trains[app.cursor.train], plan.day.routes[route], refusal)
   })
-
-  if not @offers.is_empty() { @select(app, 0) }
 }
 
 fn explain(train: Train, route: Route, refusal: Refusal) -> Text {
@@ -75,7 +90,7 @@ pub fn RunChooser.show(edit self, edit app: App) -> Bool {
   var is_done = false
 
   // The height is fixed, so that nothing jumps as a time is typed or the preview changes.
-  ui.dialog("run", copy @title, width: :fixed(80), height: :fixed(20), () => {
+  ui.dialog("run", @title(app), width: :fixed(80), height: :fixed(20), () => {
     before = copy @typed
     is_submitted = ui.text_input("time", edit @typed, placeholder: "Not before, such as 22:30")
     if @typed != before { @list_offers(app) }
@@ -100,6 +115,7 @@ fn RunChooser.why_no_offers(self, app: App) -> Text {
   }
 
   if @not_before() is none { return "That isn't a time from 00:00 to 47:59." }
+  if @scope is :fleet { return "No run would leave fewer problems." }
   if @refusals.is_empty() { return "There are no routes from {cursor_station(app)}." }
   "No run fits here."
 }

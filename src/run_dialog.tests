@@ -1,4 +1,5 @@
 import ./desk as desks { Desk, all_covered, dialog_lines, down, end, right }
+import ./drawn_day { DrawnDay }
 import ./plan as plans
 import ./run_day
 import ./small_day
@@ -118,7 +119,106 @@ test "runs can be chained, since the cursor moves past each" {
 
 test "it says so if there are no routes, or none from this station" {
   var desk = Desk.new(all_covered)
-  expect desk.press("r").contains("There are no routes. List them in routes.csv.")
+  expect desk.press(each("r", "R")).contains("There are no routes. List them in routes.csv.")
   desk = desk_on(run_day.plan("101"))
   expect desk.press("r").contains("There are no routes from KYN.")
+}
+
+// R1 and R2 both end at TNA, which has one siding, and 901 has no train at KYN.
+fn overfull_desk() -> Desk {
+  var day = copy run_day.plan("", [100, 100], tomorrow: ["901,KYN,04:30,TNA,05:30"]).day.value
+  day.stations[1].sidings[0].count = 1
+  desk_on(small_day.plan_on(day, "101 | 201"))
+}
+
+test "R lists the runs of any train that would leave fewer problems, until none would" {
+  var desk = overfull_desk()
+  screen = desk.press("R")
+  expect offers_on(screen) == [
+    "R1 TNA 22:05 → KYN 22:35 20 km faults 0 → 0 problems 2 → 0",
+    "R2 TNA 21:05 → KYN 21:35 20 km faults 0 → 0 problems 2 → 0",
+    "R1 TNA 22:05 → CLA 22:30 18 km faults 0 → 0 problems 2 → 1",
+    "R2 TNA 21:05 → CLA 21:30 18 km faults 0 → 0 problems 2 → 1",
+  ]
+
+  expect screen.contains("R1 after KYN · 170 km · 901 at 04:30")
+  expect screen.contains("R2 now TNA · 150 km · no siding")
+  expect desk.press("\rR").contains("No run would leave fewer problems.")
+  _ = desk.press("\r")
+  expect desk.rows() == "101 TNA→KYN@22:05 | 201"
+}
+
+test "R takes a time too, and the cursor goes to the train that's picked" {
+  var desk = overfull_desk()
+  expect offers_on(desk.press("R28:00"))[0]
+    == "R1 TNA 28:00 → CLA 28:25 18 km faults 0 → 0 problems 2 → 1"
+  _ = desk.press("{down}\r")
+  expect desk.rows() == "101 | 201 TNA→CLA@28:00"
+  expect desk.screen.app.cursor == plans.Cell { train: 1, column: 2 }
+}
+
+// All the lines of the open dialog, from each of its pages.
+fn all_lines(edit desk: Desk) -> List<Text> {
+  var lines = dialog_lines(desk.press(""))
+  for _ in 0..5 {
+    for line in dialog_lines(desk.press(desks.page_down)) { lines.push_unique(line) }
+  }
+
+  lines
+}
+
+fn problem_texts(shown: Review) -> List<Text> {
+  shown.problems.map(problem => wording.problem(shown.plan.day.value, shown.night, problem))
+}
+
+type Few = Size where it < 3
+
+test "any run does just what its offer and its preview showed" (
+  drawn: DrawnDay,
+  column: Few,
+  pick: Few,
+) {
+  before = Review.new(drawn.plan())
+  day = before.plan.day.value
+  for train in 0..=day.trains.size {
+    keys = if train == day.trains.size {
+      "R"
+    } else {
+      "{down.repeat(train)}{right.repeat(column)}r"
+    }
+
+    var desk = desk_on(before.plan)
+    picked = offers_on(desk.press("{keys}{down.repeat(pick)}")).get(pick) else continue
+    seen = all_lines(edit desk)
+    _ = desk.press("\r")
+    (after, cursor) = (desk.screen.app.review.value, desk.screen.app.cursor)
+    run = after.plan.trips_of(cursor.train)[cursor.column - 1]
+    expect picked
+      == "{day.trains[cursor.train].name} {wording.journey(run)} {km_text(run.km)} km"
+        + " faults {before.faulty_cells().size} → {after.faulty_cells().size}"
+        + " problems {before.problems.size} → {after.problems.size}"
+
+    for at, each_train in day.trains {
+      (was, now) = (wording.night_of(day, before.night, at), wording.night_of(day, after.night, at))
+      expect seen.has("{each_train.name} now {was}") == (was != now)
+      expect seen.has("{each_train.name} after {now}") == (was != now)
+    }
+
+    (had, has) = (problem_texts(before), problem_texts(after))
+    for problem in had + has {
+      expect seen.has("Causes: {problem}") == not had.has(problem)
+      expect seen.has("Solves: {problem}") == not has.has(problem)
+    }
+
+    var new_faults = List<Text>()
+    for at in cursor.column..after.plan.rows[cursor.train].size {
+      trip = after.plan.trips_of(cursor.train)[at]
+      for fault in after.faults[cursor.train][at] {
+        if before.faults[cursor.train][at - 1].has(fault) { continue }
+        new_faults.push("New fault: {wording.fault(day.trains[cursor.train], trip, fault)}")
+      }
+    }
+
+    expect seen.filter(line => line.starts_with("New fault")) == new_faults
+  }
 }

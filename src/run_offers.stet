@@ -4,7 +4,7 @@ import ./empty_runs
 import ./plan { Cell, Plan }
 import ./preview { Preview }
 import ./review { Review }
-import ./timetable { Run }
+import ./timetable { Run, Time }
 
 // The counts are those of the whole plan.
 pub data Offer { cell: Cell, run: Run, faults_after: Size, problems_after: Size }
@@ -12,6 +12,20 @@ pub data Offer { cell: Cell, run: Run, faults_after: Size, problems_after: Size 
 // These runs from one cell, with the best first.
 pub fn at_cell(review: Review, cell: Cell, runs: [Run]) -> List<Offer> {
   best_first(review.plan, runs.map(run => weigh(review, cell, run)))
+}
+
+// The runs from the end of any row that would leave fewer night problems, with the best first.
+pub fn for_fleet(review: Review, not_before: Time) -> List<Offer> {
+  var offers = List<Offer>()
+  for train, row in review.plan.rows {
+    cell = Cell { train, column: row.size }
+    for run in empty_runs.choices(review.plan, cell, not_before).offers {
+      offer = weigh(review, cell, run)
+      if offer.problems_after < review.problems.size { offers.push(offer) }
+    }
+  }
+
+  best_first(review.plan, offers)
 }
 
 fn weigh(review: Review, cell: Cell, run: Run) -> Offer {

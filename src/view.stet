@@ -74,7 +74,8 @@ fn workings(edit screen: Screen) {
 
   if ui.is_pressed(:char('x')) { screen.dialog = :exchange(Chooser.at_cursor(screen.app)) }
   if ui.is_pressed(:char('X')) { screen.dialog = :exchange(Chooser.along_row(screen.app)) }
-  if ui.is_pressed(:char('r')) { screen.dialog = :run(RunChooser.at_cursor(screen.app)) }
+  if ui.is_pressed(:char('r')) { screen.dialog = :run(RunChooser.new(screen.app, :cursor)) }
+  if ui.is_pressed(:char('R')) { screen.dialog = :run(RunChooser.new(screen.app, :fleet)) }
   if ui.is_pressed(:char('/')) { screen.dialog = :find(Finder.new()) }
   if ui.is_pressed(:enter) { screen.dialog = :entry(Entry.new(screen.app, "")) }
   for digit in "0123456789".chars {

@@ -33,13 +33,15 @@ fn grid_line(shown: plan.Plan, tonight: Night, at: Size) -> Text {
     after = exchange.make(shown, plan.Cell { train: 0, column: 0 }, plan.Cell { train: at, column })
     line.add(if after is none { " " } else { "⇄" })
     trip = trips.get(column) else break
-    line.add(if trip.number == "" { "→{trip.to}" } else { trip.number })
-    line.add(if checks.faults(train, trips[..column], trip).is_empty() { " " } else { "!" })
+    mark = if checks.faults(train, trips[..column], trip).is_empty() { " " } else { "!" }
+
+    // A run's label is a column narrower than a trip's number.
+    line.add(if trip.number == "" { "→{trip.to}{mark} " } else { "{trip.number}{mark}" })
   }
 
   line.add("· │ {stabled.station}{if tonight.occupants.has(at) { "" } else { "!" }}")
   line.add(" {stabled.km.to_int(:half_up)}")
-  line.replace("  ", " ") + match stabled.inspection {
+  line.words().list().join(" ") + match stabled.inspection {
     :not_due => ""
     :booked => " booked"
     :missed => " missed!"
