@@ -8,6 +8,7 @@ import server/scenarios {
 }
 import ./desk as desks { Desk, all_covered, delete, down, right, up }
 import ./main
+import ./run_day
 import ./small_day
 
 fn screen(app: HostProcess) -> Text {
@@ -195,6 +196,52 @@ test "e exports the workings and the stabling" with scenarios {
     press(open("6 uncovered"), "101\re", "with 5 uncovered trips and 0 faults.")
     expect read_file("day/workings.csv") == export.workings(small_day.plan("101"))
     expect read_file("day/stabling.csv") == export.stabling(small_day.plan("101"))
+  })
+}
+
+// R1 has worked 101, and is due at TNA.
+fn write_run_day() {
+  files = run_day.files([7990])
+  write_file("day/stations.csv", files.stations)
+  write_file("day/trains.csv", files.trains)
+  write_file("day/trips.csv", files.trips)
+  write_file("day/tomorrow.csv", files.tomorrow)
+  write_file("day/routes.csv", run_day.routes)
+  write_file("day/links.csv", "train,trip\nR1,101\n")
+}
+
+const links_with_run = "train,trip,from,departs,to\nR1,101,,,\nR1,,TNA,22:05,CLA\n"
+
+test "a run is saved and exported, is there after a restart, and goes without a trace"
+    with scenarios {
+  scenarios.run(main.main, autostart: false, () => {
+    write_run_day()
+    press(open("1 night problem"), "{right}r\re", "with 0 uncovered trips and 0 faults.")
+    power_loss()
+    scenarios.main_host().start()
+    expect read_file("day/links.csv") == links_with_run
+    expect read_file("day/workings.csv")?.lines().last()
+      == "R1,,TNA,22:05,CLA,22:30,18.00,empty,8058.00,"
+    expect read_file("day/stabling.csv")?.lines().last() == "R1,12,CLA,8058.00,yes,booked,,ok"
+
+    app = open("→CLA")
+    press(app, "{right}{delete}", "The run to CLA is deleted.")
+    expect screen(app).contains("0 uncovered")
+    expect read_file("day/links.csv") == "train,trip\nR1,101\n"
+    press(app, "z", "→CLA")
+    expect read_file("day/links.csv") == links_with_run
+    expect read_file("day/links-replaced-1.csv") is none
+  })
+}
+
+test "a saved run stops the start if routes.csv has gone, and is left as it is" with scenarios {
+  scenarios.run(main.main, autostart: false, () => {
+    write_run_day()
+    write_file("day/links.csv", links_with_run)
+    scenarios.main_host().run_function(() => io.remove("day/routes.csv"))
+    app = start_command("day", has_terminal: true)
+    expect app.wait_for_exit(1s) == 1 and screen(app).contains("links.csv, line 3: the route")
+    expect read_file("day/links.csv") == links_with_run
   })
 }
 

@@ -6,6 +6,7 @@ import ./night as nights { Night }
 import ./plan
 import ./run_day
 import ./small_day
+import ./timetable_files
 
 test "each row shows a train's trips and its night" {
   var desk = Desk.new(all_covered)
@@ -202,6 +203,11 @@ const keys = [
   "x\r",
   "X\r",
   "\x1b[6~",
+  "r",
+  "R",
+  "r\r",
+  "R\r",
+  "24:30",
 ]
 
 test "any keys, on a screen of any size, leave a plan that undoes to the first" (
@@ -209,7 +215,9 @@ test "any keys, on a screen of any size, leave a plan that undoes to the first" 
   columns: u8,
   rows: u8,
 ) {
-  var desk = Desk.new(all_covered, (columns, rows % 40))
+  routes = "from,to,minutes,km\nTNA,KYN,30,20\nKYN,TNA,30,20\nKYN,CSMT,60,53\nCSMT,TNA,9,33"
+  day = timetable_files.parse(timetable_files.Files { ..small_day.files(), routes })
+  var desk = Desk.on(small_day.plan_on(day, all_covered), (columns, rows % 40))
   for choice in choices.first_items(40) { _ = desk.frame(keys[choice % keys.size]) }
 
   _ = desk.frame("\x1b")

@@ -1,0 +1,71 @@
+import ./drawn_day { DrawnDay }
+import ./small_day
+import ./timetable { last_minute }
+
+// A slow model, from the ticket's words. It tries each minute in turn, and reviews the whole plan.
+fn slow_offers(plan: Plan, cell: Cell, not_before: Time) -> List<Offer> {
+  (train, trips) = (plan.day.trains[cell.train], plan.trips_of(cell.train))
+  worked = trips[..cell.column]
+  var offers = List<Offer>()
+  for at, route in plan.day.routes {
+    if route.from != (worked.last()?.to else train.starts_at) { continue }
+    var departs: Int = not_before
+    while worked.any(trip => departs < trip.arrives + route.turnaround) { departs += 1 }
+
+    arrives = departs + route.minutes
+    is_late = trips.get(cell.column) is some(next) and arrives + next.turnaround > next.departs
+    is_too_far = train.km + checks.total_km(trips) + route.km > train.limit_km
+    if arrives > last_minute or is_late or is_too_far { continue }
+
+    run = Run { route: at, departs }
+    var changed = plan
+    _ = changed.add_run(cell.train, run)
+    after = Review.new(changed)
+    (faults_after, problems_after) = (after.faulty_cells().size, after.problems.size)
+    offers.push(Offer { cell, run, faults_after, problems_after })
+  }
+
+  offers
+}
+
+// The offers come in the order of trains.csv and routes.csv, and each sort keeps ties in order.
+fn slow_order(plan: Plan, offers: [Offer]) -> List<Offer> {
+  offers
+    .sorted_by(offer => plan.day.routes[offer.run.route].km)
+    .sorted_by(offer => offer.problems_after)
+    .sorted_by(offer => offer.faults_after)
+}
+
+type Wait = Size where it < 30
+
+// With no limit in the way, more of the runs are offered.
+fn drawn_plan(drawn: DrawnDay, has_limits: Bool) -> Plan {
+  var day = drawn.timetable()
+  if not has_limits {
+    for edit train in day.trains { train.limit_km += 100 }
+  }
+
+  small_day.plan_on(day, small_day.rows_text(drawn.plan()))
+}
+
+test "the offers at each cell and for the fleet are the slow model's, in its order" (
+  drawn: DrawnDay,
+  wait: Wait?,
+) {
+  plan = drawn_plan(drawn, each(false, true))
+  review = Review.new(plan)
+  not_before = if wait is some(minutes) { 23 * 60 + 40 + minutes } else { 0 }
+  var at_ends = List<Offer>()
+  for train, row in plan.rows {
+    for column in 0..=row.size {
+      cell = Cell { train, column }
+      expected = slow_offers(plan, cell, not_before)
+      runs = empty_runs.choices(plan, cell, not_before).offers
+      expect at_cell(review, cell, runs) == slow_order(plan, expected)
+      if column == row.size { at_ends.append(expected) }
+    }
+  }
+
+  helpful = at_ends.filter(offer => offer.problems_after < review.problems.size)
+  expect for_fleet(review, not_before) == slow_order(plan, helpful)
+}
