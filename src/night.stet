@@ -119,9 +119,28 @@ pub fn Night.new(plan: Plan) -> Night {
     }
   }
 
-  var trains = List.filled_by(plan.rows.size, train => stable(plan, train))
-  inspections.book_inspections(edit trains, plan.day.stations)
-  sidings = siding_space.list_sidings(plan.day.stations, trains)
+  tonight = settle(plan.day.value, row_ends(plan))
+  prove every station in plan.day.stations {
+    every cars: Cars {
+      count_stabled(tonight.trains, tonight.occupants, station, cars)
+        <= count_sidings(tonight.sidings, station, cars)
+    }
+  } by {
+    siding_space.each_needs_a_siding(
+      tonight.trains, tonight.sidings, tonight.occupants, station, cars,
+    )
+  }
+
+  tonight
+}
+
+// Gives out the inspections, then the sidings, and then the first departures.
+fn settle(day: Timetable, take trains: List<Stabled>) -> Night {
+  proved require day.stations.all_distinct(station => station.code)
+  proved require trains.all(stabled => stabled.inspection is not :booked)
+
+  inspections.book_inspections(edit trains, day.stations)
+  sidings = siding_space.list_sidings(day.stations, trains)
   occupants = matching.share_out(
     trains.size,
     sidings.size,
@@ -137,22 +156,30 @@ pub fn Night.new(plan: Plan) -> Night {
   })
 
   first_trips = matching.share_out(
-    plan.day.tomorrow.size,
+    day.tomorrow.size,
     trains.size,
-    suits: (at, train) => can_start(trains[train], plan.day.tomorrow[at]),
+    suits: (at, train) => can_start(trains[train], day.tomorrow[at]),
     has_priority: _ => true,
     is_preferred: train => are_sound[train],
   )
 
-  prove every station in plan.day.stations {
-    every cars: Cars {
-      count_stabled(trains, occupants, station, cars) <= count_sidings(sidings, station, cars)
-    }
-  } by {
-    siding_space.each_needs_a_siding(trains, sidings, occupants, station, cars)
+  Night { trains, sidings, occupants, first_trips }
+}
+
+// How many problems one station has if the trains end like this. No station's night depends on
+// another's, so this is a quick way to try a change that touches few of them.
+pub fn count_problems_at(day: Timetable, code: Str, ends: [Stabled]) -> Size {
+  proved require day.stations.all_distinct(station => station.code)
+  proved require ends.all(stabled => stabled.inspection is not :booked)
+
+  here = Timetable {
+    stations: day.stations.filter(station => station.code == code),
+    trains: [],
+    trips: [],
+    tomorrow: day.tomorrow.filter(trip => trip.from == code),
   }
 
-  Night { trains, sidings, occupants, first_trips }
+  settle(here, ends.filter(stabled => stabled.station == code)).problems(here).size
 }
 
 // A row ends with its latest arrival, or at the start of the day if it's empty.
@@ -161,11 +188,13 @@ pub spec fn ends_at(trips: [Trip], minute: Int) -> Bool {
   trips.all(trip => trip.arrives <= minute) and trips.any(trip => trip.arrives == minute)
 }
 
-// A train that's due has missed its inspection until one is booked.
-fn stable(plan: Plan, at: Size) -> Stabled {
-  require at < plan.rows.size
+// Each train at the end of its row, before any inspection is booked.
+pub fn row_ends(plan: Plan) -> List<Stabled> {
+  List.filled_by(plan.rows.size, at => stable(plan.day.trains[at], plan.trips_of(at)))
+}
 
-  (train, trips) = (plan.day.trains[at], plan.trips_of(at))
+// A train that's due has missed its inspection until one is booked.
+pub fn stable(train: Train, trips: [Trip]) -> Stabled {
   km = checks.km_after(train, trips)
   Stabled {
     train,

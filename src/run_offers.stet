@@ -1,6 +1,7 @@
 // Compares empty runs by the faults and the night problems that each would leave.
 import ./checks
 import ./empty_runs
+import ./night
 import ./plan { Cell, Plan }
 import ./preview { Preview }
 import ./review { Review }
@@ -16,16 +17,41 @@ pub fn at_cell(review: Review, cell: Cell, runs: [Run]) -> List<Offer> {
 
 // The runs from the end of any row that would leave fewer night problems, with the best first.
 pub fn for_fleet(review: Review, not_before: Time) -> List<Offer> {
-  var offers = List<Offer>()
-  for train, row in review.plan.rows {
+  (plan, day) = (review.plan, review.plan.day.value)
+  faults_after = review.faulty_cells().size  // These runs have none, and nothing comes after them.
+
+  // There may be thousands to try, so each is tried on the nights of just its two stations.
+  var ends = night.row_ends(plan), offers = List<Offer>()
+  problems_now = Map.of(day.stations, station => {
+    (copy station.code, night.count_problems_at(day, station.code, ends))
+  })
+
+  for train, row in plan.rows {
     cell = Cell { train, column: row.size }
-    for run in empty_runs.choices(review.plan, cell, not_before).offers {
-      offer = weigh(review, cell, run)
-      if offer.problems_after < review.problems.size { offers.push(offer) }
+    runs = empty_runs.choices(plan, cell, not_before).offers
+    if runs.is_empty() { continue }
+
+    // Leaving does the same to its station, wherever the train goes.
+    end = ends.remove(train)
+    saved = problems_now[end.station] - night.count_problems_at(day, end.station, ends)
+    ends.insert(train, end)
+    var trips = plan.trips_of(train)
+    for run in runs {
+      trips.truncate(row.size)
+      trips.push(day.trip_of(:run(run)))
+      ends[train] = night.stable(day.trains[train], trips)
+      to = day.routes[run.route].to
+      added = night.count_problems_at(day, to, ends) - problems_now[to]
+      problems_after = review.problems.size - saved + added
+      if added < saved {
+        offers.push(Offer { cell, run, faults_after, problems_after })
+      }
     }
+
+    ends[train] = end
   }
 
-  best_first(review.plan, offers)
+  best_first(plan, offers)
 }
 
 fn weigh(review: Review, cell: Cell, run: Run) -> Offer {

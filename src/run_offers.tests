@@ -1,4 +1,5 @@
 import ./drawn_day { DrawnDay }
+import ./run_day
 import ./small_day
 import ./timetable { last_minute }
 
@@ -68,4 +69,17 @@ test "the offers at each cell and for the fleet are the slow model's, in its ord
 
   helpful = at_ends.filter(offer => offer.problems_after < review.problems.size)
   expect for_fleet(review, not_before) == slow_order(plan, helpful)
+}
+
+test "a train that arrives takes its turn for an inspection in the order of trains.csv" {
+  // Both would be at CLA with 8,058 km. R1 then gets the one inspection, which 901 needs, even if
+  // it comes too late to take 901.
+  var day = copy run_day.plan("", [7990, 8058], tomorrow: ["901,CLA,04:30,KYN,05:30"]).day.value
+  day.trains[1].starts_at = "CLA"
+  day.tomorrow[0].km = 600
+  (day.stations[1].sidings, day.routes) = ([], [day.routes[1]])
+  review = Review.new(small_day.plan_on(day, "101 |"))
+  expect review.problems.size == 2
+  expect for_fleet(review, 25 * 60).map(offer => offer.problems_after) == [1]
+  expect for_fleet(review, 25 * 60 + 1).is_empty()
 }

@@ -63,6 +63,19 @@ def check_sample():
     assert stabling[0]["inspection"] == "booked"
 
 
+def check_sample_run():
+    """Follows README.md's other way to mend 5201's night, with two empty runs."""
+    shutil.copytree(SAMPLE, "empty")
+    run("empty", DOWN + "97074\r97087\r")
+    run("empty", END + "r\rR\re")
+    runs = [row for row in rows("empty/workings.csv") if row["status"] != "covered"]
+    assert [(row["from"], row["to"], row["status"]) for row in runs] == [
+        ("TNA", "CLA", "empty"),
+        ("CLA", "TNA", "empty"),
+    ], runs
+    assert all(row["status"] == "ok" for row in rows("empty/stabling.csv"))
+
+
 def check_links():
     """On a real disk, an export that meets a link writes nothing."""
     for at, (link, target) in enumerate([
@@ -70,6 +83,7 @@ def check_links():
         ("stabling.csv", "links.csv"),
         ("stabling.csv", "../outside.csv"),
         ("links.csv", "workings.csv"),
+        ("routes.csv", "stabling.csv"),
     ]):
         folder = pathlib.Path(shutil.copytree(SAMPLE, f"linked-{at}"))
         (folder / link).unlink(missing_ok=True)
@@ -111,6 +125,8 @@ def write_large_day(folder, trains):
         "station,turnaround,sidings,inspections,inspection_minutes",
         ["CSMT,4,5x12,0,0"] + [f"S{at},5,{trains // 20}x15,{at % 2},120" for at in range(20)],
     )
+    stations = ["CSMT"] + [f"S{at}" for at in range(20)]
+    write("routes.csv", "from,to,minutes,km", [f"{a},{b},30,20" for a in stations for b in stations if a != b])
     write(
         "trains.csv",
         "train,cars,starts_at,km,due_km,limit_km",
@@ -132,7 +148,34 @@ def check_large_day():
     assert any(after[trip] != before[trip] for trip in after)
 
 
+def check_large_fleet_run():
+    """R weighs 6,000 runs, and the best gets a due train to a station that can inspect it."""
+    write_large_day("fleet", 300)
+    stations = pathlib.Path("fleet/stations.csv")
+    stations.write_text(stations.read_text().replace("CSMT,4,5x12,0,0", "CSMT,4,5x12,5,120"))
+
+    # With a first departure for every train, none could be spared.
+    tomorrow = pathlib.Path("fleet/tomorrow.csv")
+    tomorrow.write_text("".join(tomorrow.read_text().splitlines(keepends=True)[:241]))
+
+    def problems():
+        lines = rows("fleet/stabling.csv")
+        return sum(
+            (line["siding"] == "no") + (line["inspection"] == "missed") + (line["status"] == "uncovered")
+            for line in lines
+        )
+
+    run("fleet", "e")
+    before = problems()
+    run("fleet", "R23:30\re")
+    assert problems() < before
+    [empty] = [row for row in rows("fleet/workings.csv") if row["status"] != "covered"]
+    assert empty["status"] == "empty" and empty["departs"] >= "23:30"
+
+
 if __name__ == "__main__":
     check_sample()
+    check_sample_run()
     check_links()
     check_large_day()
+    check_large_fleet_run()
