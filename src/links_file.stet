@@ -48,7 +48,7 @@ fn csv_text<T: csv.Csv>(links: [T]) -> Text {
 pub fn parse(take day: Timetable, saved: Str) -> Plan {
   proved require timetable.is_consistent(day)
 
-  var plan = Plan.new(day)
+  var plan = Plan.new(day), seen = Set<Size>()
   for row in sheet.read_rows(name, saved, ["train", "trip"]) {
     train = plan.day.find_train(row.cell("train"))
       else fail row.error("train \"{row.cell("train")}\" isn't in trains.csv")
@@ -59,7 +59,8 @@ pub fn parse(take day: Timetable, saved: Str) -> Plan {
 
     trip = plan.day.find_trip(row.cell("trip"))
       else fail row.error("trip \"{row.cell("trip")}\" isn't in trips.csv")
-    if plan.cell_of(trip) is not none { fail row.error("trip {row.cell("trip")} is listed twice") }
+    if seen.has(trip) { fail row.error("trip {row.cell("trip")} is listed twice") }
+    seen.add(trip)
     plan.assign(train, trip)
   }
 

@@ -77,6 +77,21 @@ pub fn Plan.uncovered(self) -> List<Size> {
     times_worked(@rows, trip) + result.count(other => other == trip) == 1
   }
 
+  var is_worked = List.filled(@day.trips.size, false)
+  for train, row in @rows {
+    invariant every trip, is_marked in is_worked {
+      is_marked == (times_worked(@rows[..train], trip) > 0)
+    }
+
+    for column, duty in row {
+      invariant every trip, is_marked in is_worked {
+        is_marked == (times_worked(@rows[..train], trip) > 0 or row[..column].has(:trip(trip)))
+      }
+
+      if duty is :trip(trip) { is_worked[trip] = true }
+    }
+  }
+
   var found = List<Size>()
   for trip in 0..@day.trips.size {
     invariant every other in found { other < trip }
@@ -84,7 +99,7 @@ pub fn Plan.uncovered(self) -> List<Size> {
       times_worked(@rows, done) + found.count(other => other == done) == 1
     }
 
-    if not @rows.any(row => row.has(:trip(trip))) { found.push(trip) }
+    if not is_worked[trip] { found.push(trip) }
   }
 
   found
