@@ -216,3 +216,11 @@ pub proof fn turnaround_is_the_stations(plan: Plan, trip: Trip, station: Station
   require plan.day.stations.has(station), station.code == trip.from
   claim trip.turnaround == station.turnaround
 }
+
+// A run comes after any trip that leaves in the same minute.
+pub proof fn runs_lose_ties(plan: Plan, train: Size, earlier: Size, later: Size) {
+  require train < plan.rows.size and earlier < later < plan.rows[train].size
+  claim if plan.rows[train][earlier] is :run(run) and plan.rows[train][later] is :trip(trip) {
+    run.departs < plan.day.trips[trip].departs
+  }
+}

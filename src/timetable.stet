@@ -127,6 +127,15 @@ pub fn Timetable.has_duty(self, duty: Duty) -> Bool {
 
 pub fn Timetable.trip_of(self, duty: Duty) -> Trip {
   require @has_duty(duty)
+  claim if duty is :trip(at) { result == @trips[at] }
+  claim if duty is :run(run) {
+    route = @routes[run.route]
+    (result.from, result.to, result.km) == (route.from, route.to, route.km)
+      and result.departs == run.departs
+      and result.arrives - result.departs == route.minutes
+      and result.turnaround == route.turnaround
+      and every cars: Cars { result.min_cars <= cars <= result.max_cars }
+  }
 
   match duty {
     :trip(at) => @trips[at]
