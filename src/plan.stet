@@ -79,10 +79,6 @@ pub fn Plan.uncovered(self) -> List<Size> {
 
   var is_worked = List.filled(@day.trips.size, false)
   for train, row in @rows {
-    invariant every trip, is_marked in is_worked {
-      is_marked == (times_worked(@rows[..train], trip) > 0)
-    }
-
     for column, duty in row {
       invariant every trip, is_marked in is_worked {
         is_marked == (times_worked(@rows[..train], trip) > 0 or row[..column].has(:trip(trip)))
