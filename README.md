@@ -2,7 +2,8 @@
 
 A full-screen terminal table that chains timetabled trips onto physical trains. Each row is one
 train's day. The grid checks stations, turnarounds, lengths and distance since inspection, and shows
-how exchanging two trains at a terminus changes the night's stabling and inspections.
+how exchanging two trains at a terminus, or running one empty, changes the night's stabling and
+inspections.
 
     stet build
     cp -r sample tmp/day
@@ -13,7 +14,8 @@ The sample is a made-up day on the Central line, with two things to mend:
 1. Two trips are uncovered, which leaves a train without a siding and a first departure without a
    train. Press Down, and type `97074` Enter `97087` Enter to give them to 5202.
 2. 5201 is due for inspection but ends at Thane, which can't do one. Press Up and `X` to compare its
-   exchanges, and Enter to make the best.
+   exchanges, and Enter to make the best. Or press Up, End, `r` and Enter to run it empty to Kurla,
+   and then `R` and Enter to send another train to Thane in its place.
 
 Then press Tab to see the night, and `e` to export.
 
@@ -23,16 +25,21 @@ Then press Tab to see the night, and `e` to export.
 | Arrows, Home, End, PgUp, PgDn | Move |
 | `0`-`9` | Type a trip's number, to add it to this row |
 | Enter | The same for a number that starts with a letter, or pick an uncovered trip that fits here |
-| Del, Backspace | Remove this trip |
+| Del, Backspace | Remove this trip, or delete this empty run |
 | `x` | Exchange this trip and the rest of the row with another train. `⇄` marks the ones that can |
 | `X` | Compare the exchanges at all of this train's stops |
+| `r` | Run this train empty from where it stands before this cell. The run is shown as `→CLA` |
+| `R` | Compare the runs, at the end of any train's day, that would leave fewer night problems |
 | `f`, `/` | Go to the next fault (`!`), or find a trip or a train |
 | `z`, `Z` | Undo, redo |
 | Tab | Turn to the night, and to the uncovered trips |
 | `e`, `?`, `q` | Export, list the keys, quit |
 
+A run leaves as early as it can. To hold it back, type a time such as `22:30` in either list.
+
 ## The day's folder
-You supply four UTF-8 CSV files. Columns may be in any order, and others are ignored.
+You supply four UTF-8 CSV files, and a fifth if trains may run empty. Columns may be in any order,
+and others are ignored.
 
 | File | Columns |
 |-|-|
@@ -40,22 +47,26 @@ You supply four UTF-8 CSV files. Columns may be in any order, and others are ign
 | trains.csv | `train`, `cars`, `starts_at`, `km` since inspection this morning, `due_km` at which it needs one that night, `limit_km` that it may never pass |
 | trips.csv | `trip`, `from`, `departs`, `to`, `arrives`, `km`, `min_cars`, `max_cars`. After midnight, write 00:35 as `24:35` |
 | tomorrow.csv | The same columns, for just the first departures: the trips that each need a train to have spent the night there |
+| routes.csv, optional | `from`, `to`, `minutes`, `km`. Each line is one way, on which any train may run empty |
 
 Each change is saved at once in links.csv. If that file has been edited or replaced, or has columns
 of your own, it's first copied to links-replaced-1.csv (or -2, and so on), and the screen says so.
+A run's line there has an empty `trip`, and its `from`, `departs` and `to`. Its minutes and distance
+come from routes.csv.
 
-`e` writes workings.csv, with a line for every trip and the uncovered ones last, and stabling.csv,
-with a line for every train and for each first departure that has none. If either is a symbolic
-link, it writes neither.
+`e` writes workings.csv, with a line for every trip and run and the uncovered trips last, and
+stabling.csv, with a line for every train and for each first departure that has none. If either is a
+symbolic link, it writes neither. A run has an empty `trip`, and the status `empty` or `fault`.
 
 ## What's proved
 These are proved for every timetable that the program accepts.
 
 The day:
-- No station, train or trip is listed twice in its file, every station that's named is in
-  stations.csv, and a trip's turnaround is that of the station it leaves from.
+- No station, train, trip or route is listed twice in its file, every station that's named is in
+  stations.csv, and a trip's or a route's turnaround is that of the station it leaves from. A route
+  joins two different stations.
 - Each trip is in exactly one row, once, or else is listed once as uncovered. A row is always in
-  order of departure.
+  order of departure, with a run after any trip that leaves in the same minute.
 - A trip has a fault exactly when its train is at another station, has no time to turn, is the wrong
   length, or would pass its inspection limit.
 - A trip that's said to fit a place in a row has no fault there, and leaves each later trip that had
@@ -65,6 +76,16 @@ The day:
   turn, its length suits every new trip, and its whole new day is within its limit.
 - An exchange swaps the rest of those two rows, touches no other, and never gives a sound trip a
   fault.
+
+Empty runs:
+- A run has its route's stations, minutes and distance, suits any length, and arrives by 47:59. What
+  this page says of a trip's faults, of exchanges and of the night holds for runs too.
+- A run is in one row, and only trips are listed as uncovered. Adding or removing a run changes no
+  other cell, and entering or moving a trip leaves every run as it was, with its train.
+- A run is offered at a cell exactly when it leaves as early as the train and the given time allow,
+  has no fault, is in time for what comes next, and leaves the whole day within the train's limit.
+- A run that's offered goes into that cell, and everything later in the row that had time to turn
+  still has. Which of these runs `R` lists, and the order of both lists, are only tested.
 
 The night:
 - A train spends the night where its row ends, and is due exactly when it has reached its `due_km`.
@@ -88,25 +109,31 @@ What you see and export:
 - The faults, uncovered trips, night, problems and `⇄` marks that the three pages are drawn from are
   those of the current plan and cursor. Drawing them is only tested.
 - The text of workings.csv has one line for each trip. It names the trip's train and says `fault`
-  exactly when the trip has one, or else it says `uncovered`.
+  exactly when the trip has one, or else it says `uncovered`. It has as many lines with no trip as
+  there are runs, none says `uncovered`, and for each run there's one with its train and status.
 - The text of stabling.csv has a line for each train, with its station, siding, inspection, first
   departure and status in that night, and one for each first departure that has no train.
 
 The proofs start from the cells as they were read, and end before a screen is drawn or a file is
 written. They don't show that the program never panics or hangs. Indexes and arithmetic are checked
-at run time, and so is that the exchange which you pick is one that's allowed.
+at run time, and so is that the exchange or run which you pick is one that's allowed.
 
 These are only tested:
 - That each cell of a file is read into the right field, and the messages for mistakes.
 - That as many trains and departures as possible get a siding or a train, which go without, and that
   as few trains with a problem as possible are sent out. That's compared with an exhaustive search.
 - Which fault is named, and that a trip which would fit is suggested.
+- The counts that are shown with each run, the order of the runs, and which of them `R` lists.
+  That's compared with a slow model that works out the whole night for each.
+- The reasons that are given for the routes that aren't offered.
 - The exports' other columns, such as times and distances, and the order of the workings.
-- The screens' text, the keys, an exchange's preview with the faults that it carries over, and undo
+- The screens' text, the keys, the previews with the faults that they carry over or give, and undo
   and redo. Colours aren't tested.
+- That links.csv reads back as the plan that was saved, with its runs.
 - Saving and writing the exports, including a power cut, a full disk, a second copy of the
   program and edits to links.csv while it runs. So is that an export never changes the timetable's
   files or links.csv, whatever symbolic links the folder has.
 
-With 300 trains and 4,200 trips, a change takes about 15 ms, and `X` under a second. `X` slows
-steeply beyond that: with 1,500 trains through one terminus, it takes half a minute or more.
+With 300 trains, 4,200 trips and 420 routes, a change takes about 5 ms, `r` and `R` about a tenth of
+a second, and `X` under a second. `X` slows steeply beyond that: with 1,500 trains through one
+terminus, it takes half a minute or more, and `R` a few seconds.
