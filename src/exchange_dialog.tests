@@ -122,10 +122,13 @@ test "all that an exchange causes or solves, and every refusal, can be read befo
   for train in 0..plan.rows.size {
     var desk = Desk.on(plan, if is_small { (44, 18) } else { (80, 24) })
     var seen = unwrapped(desk.press("{down.repeat(train)}x"))
-    loop {
+
+    // A train may be refused in the same words at several stops, so a page can look like the last.
+    var repeats = 0
+    while repeats <= desk.screen.app.meetings.refused.size {
       page = unwrapped(desk.press(page_down))
-      if seen.ends_with(page) { break }
-      seen.add(page)
+      repeats = if seen.ends_with(page) { repeats + 1 } else { 0 }
+      if repeats == 0 { seen.add(page) }
     }
 
     for (_, obstacle) in desk.screen.app.meetings.refused {
