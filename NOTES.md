@@ -59,7 +59,7 @@ None. The owner has settled these:
   isn't a time, no run is listed, and Enter does nothing.
 - A run's preview has the night of every train that it changes, its own first. A "New fault:" line
   gives each fault that a later trip or run doesn't have now, even if it has another.
-- A sentence about a fault calls a run "the run to CLA", on the screen and in workings.csv.
+- A sentence about a fault calls a run "the 22:05 run to CLA", on the screen and in workings.csv.
 - After a run is made, the cursor is just past it, so that `r` chains another.
 - An inspection starts when the train arrives, and comes before the turnaround. It resets the
   distance for tomorrow's first trip. The train still needs a siding.

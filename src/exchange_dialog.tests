@@ -211,20 +211,38 @@ fn faults_taken_over(before: plan.Plan, after: review.Review, train: Size) -> Li
   found
 }
 
+// The lines of the dialog that scroll.
+fn preview_page(screen: Str) -> List<Text> {
+  lines = dialog_lines(screen)
+  separator = lines.find_where(line => line.starts_with("──")) else panic("the dialog is open")
+  keys = lines.find_where(line => line.contains("PgUp PgDn")) else panic("the dialog is open")
+  copy lines[separator + 1..keys]
+}
+
+// Pages through the preview that these keys open. Two runs may have a fault in the same words, so
+// the pages are joined where they overlap.
+fn read_preview(edit desk: Desk, keys: Str) -> List<Text> {
+  var lines = preview_page(desk.press(keys))
+  loop {
+    page = preview_page(desk.press(page_down))
+    var overlap = page.size
+    while lines.last_items(overlap) != page[..overlap] { overlap -= 1 }
+    if overlap == page.size { break }
+    lines.extend(page[overlap..])
+  }
+
+  // The only line that's long enough to wrap is that of a run past the limit.
+  lines.join("\n").replace("\nlimit", " limit").lines().map(line => copy line)
+}
+
 test "the preview lists just the faults that each train takes over, before the night's changes" (
   drawn: DrawnDay,
   pick: Pick,
 ) {
   before = drawn.plan()
   for train in 0..before.rows.size {
-    var desk = Desk.on(before, (80, 24)), seen = List<Text>()
-    for keys in ["{down.repeat(train)}X{down.repeat(pick)}"] + List.filled(6, "{page_down}") {
-      for line in dialog_lines(desk.press(keys)) { seen.push_unique(line) }
-    }
-
-    // The line of keys doesn't scroll, so it would come between two pages.
-    seen.retain(line => not line.starts_with("Enter exchange"))
-
+    var desk = Desk.on(before, (80, 24))
+    seen = read_preview(edit desk, "{down.repeat(train)}X{down.repeat(pick)}")
     _ = desk.press("\r")
     after = desk.screen.app.review.value
     var expected = faults_taken_over(before, after, train)
@@ -256,7 +274,9 @@ test "an exchange hands a run over with the rest of the row, if the other train 
   desk = Desk.on(run_day.plan("101 TNA→CLA@22:05 | 201", [100, 8533]))
   screen = desk.press("{right}x")
   expect screen.contains("No train can exchange with it.")
-  expect screen.contains("Not with R2: the run to CLA takes R2 1 km past its inspection limit")
+  expect screen.contains(
+    "Not with R2: the 22:05 run to CLA takes R2 1 km past its inspection limit"
+  )
 }
 
 test "trains can exchange where a run has brought one of them" {

@@ -28,7 +28,8 @@ test "a run has a line in its place, with no trip, and counts towards the night"
 
 test "a run with a fault says so, and is never uncovered" {
   expect workings(run_day.plan("TNA→CLA@22:05")).lines()[1..] == [
-    `R1,,TNA,22:05,CLA,22:30,18.00,fault,118.00,"the run to CLA leaves from TNA, but R1 is at KYN"`,
+    "R1,,TNA,22:05,CLA,22:30,18.00,fault,118.00,"
+      + `"the 22:05 run to CLA leaves from TNA, but R1 is at KYN"`,
     ",101,KYN,21:00,TNA,22:00,50.00,uncovered,,",
   ]
 }

@@ -120,7 +120,7 @@ test "a run stays as it is when the trip before it goes, and is marked until tha
   var desk = Desk.on(run_day.plan("101 TNA→CLA@22:05"))
   screen = desk.press("{delete}{end}f")
   expect screen.contains("1 uncovered 1 fault ") and screen.contains("│ →CLA! ·")
-  expect screen.contains("! the run to CLA leaves from TNA, but R1 is at KYN")
+  expect screen.contains("! the 22:05 run to CLA leaves from TNA, but R1 is at KYN")
   expect desk.rows() == "TNA→CLA@22:05"
   expect desk.press("101\r").contains("0 uncovered 0 faults")
 }
@@ -128,8 +128,8 @@ test "a run stays as it is when the trip before it goes, and is marked until tha
 test "a run is checked for its turnaround and the limit, and suits any length" {
   var desk = Desk.on(run_day.plan("101 TNA→CLA@22:04", [8533]))
   screen = desk.press("f")
-  expect screen.contains("! R1 has 4 min to turn for the run to CLA, and needs 5")
-  expect screen.contains("! the run to CLA takes R1 1 km past its inspection limit")
+  expect screen.contains("! R1 has 4 min to turn for the 22:04 run to CLA, and needs 5")
+  expect screen.contains("! the 22:04 run to CLA takes R1 1 km past its inspection limit")
 
   var day = copy run_day.plan("").day.value
   (day.trains[0].cars, day.trains[0].starts_at) = (each(1, 255), "TNA")

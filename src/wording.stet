@@ -13,9 +13,9 @@ pub fn label(trip: Trip) -> Text {
   if trip.is_empty_run() { "→{trip.to}" } else { trip.number }
 }
 
-// What it's called in a sentence.
+// What it's called in a sentence. A row may have several runs to one station.
 pub fn name(trip: Trip) -> Text {
-  if trip.is_empty_run() { "the run to {trip.to}" } else { trip.number }
+  if trip.is_empty_run() { "the {clock(trip.departs)} run to {trip.to}" } else { trip.number }
 }
 
 pub fn journey(trip: Trip) -> Text {
