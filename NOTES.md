@@ -1,7 +1,11 @@
 # Notes
 
 ## Open questions about the spec
-None. The owner has settled these:
+- Should `E` ever replace one of the day's own files? Its ticket says that a file of that name is
+  replaced without asking, but `trains` or `links` would break rule 9, and `links-replaced-1` would
+  lose what rule 7 kept. For now the rules win: nothing is written, and the screen says why.
+
+The owner has settled these:
 - A bad entry is marked, not refused, and its fault is carried into the export.
 - A train has two distances: one at which it's due for inspection that night, and a limit that no
   trip may take it past.
@@ -32,6 +36,8 @@ None. The owner has settled these:
 12. An empty run always belongs to exactly one train, and is never listed or counted as uncovered.
 13. An offered run has no fault, and never costs a later trip its time to turn or takes the train
     past its limit.
+14. The list of tomorrow's trains has every train once, at the station where the Night page has it.
+15. In that list, a train's distance goes back to 0 only if its inspection is booked.
 
 ## Other rules that a user would notice
 - A row is always in order of departure, so a trip goes to its place in time, wherever the cursor is.
@@ -83,10 +89,19 @@ None. The owner has settled these:
   can't be saved. Each gives "access is denied".
 - A failed save is tried again every two seconds. If it still fails at the end, the links are
   printed, and the exit code is 1.
-- An export replaces the last one, and isn't refused for faults or uncovered trips. If
+- `e` replaces its last export, and isn't refused for faults or uncovered trips. If
   workings.csv can't be written, stabling.csv is left alone. If only stabling.csv can't, the notice
   says "Wrote workings.csv, but not stabling.csv:" and the reason.
-- An export writes nothing if either of its files is a symbolic link, even a dangling one. Nor does
+- An export writes nothing if any of its files is a symbolic link, even a dangling one. Nor does
   it if a timetable file or links.csv is a link that leads to one of them, or can't be followed. The
   notice names the link.
+- `E` won't write one of the five timetable files or links.csv, in any case of its letters, even if
+  it isn't there yet. Nor will it replace a links-replaced-N.csv that's there. It does replace
+  workings.csv or stabling.csv, until the next `e`.
+- `E` takes a name just as it's typed: spaces aren't trimmed, the 30 characters don't count a `.csv`
+  that's added, and `sat.CSV` gives sat.CSV.csv. A well-formed name closes the box, whether or not
+  the file can be written.
+- `E` writes names just as trains.csv has them, so that they read back, without the `'` that `e` puts
+  before one that looks like a formula. A distance above 1,000,000 km is written as it is too, though
+  trains.csv won't take it.
 - Undo goes back as far as when the program started.
