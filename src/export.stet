@@ -1,14 +1,18 @@
-// The two CSV files that go out to the sheds and the crews, to be opened in a spreadsheet.
+// The CSV files that go out: two for the sheds and the crews, to be opened in a spreadsheet, and
+// the list of trains that this program reads the next day.
 import csv
 import ./checks { Fault }
 import ./exchange { is_sound }
 import ./matching { times_held }
-import ./night { Night }
+import ./night { Night, Stabled }
 import ./plan { Plan, times_worked }
 import ./timetable { Duty, Train, Trip, clock }
 import ./wording
 
 type Line = List<Text>
+
+// Who reads a file. For people, a ' goes before a cell that a spreadsheet would run as a formula.
+type Audience = people | programs
 
 const workings_header: Line = [
   "train", "trip", "from", "departs", "to", "arrives", "km", "status", "km_since_inspection",
@@ -17,9 +21,9 @@ const workings_header: Line = [
 
 // A line for every trip and run: train by train, and then the uncovered trips.
 pub fn workings(plan: Plan) -> Text {
-  claim reads_as(result, workings_header, working_lines(plan))
+  claim reads_as(result, workings_header, working_lines(plan), :people)
 
-  csv_text(workings_header, working_lines(plan))
+  csv_text(workings_header, working_lines(plan), :people)
 }
 
 spec fn is_about(line: [Text], trip: Trip) -> Bool { line.size == 10 and line[1] == trip.number }
@@ -165,9 +169,14 @@ const stabling_header: Line = [
 
 // A line for every train, and then one for each first departure that has none.
 pub fn stabling(plan: Plan) -> Text {
-  claim reads_as(result, stabling_header, stabling_lines(plan.day.tomorrow, Night.new(plan)))
+  claim reads_as(
+    result,
+    stabling_header,
+    stabling_lines(plan.day.tomorrow, Night.new(plan)),
+    :people,
+  )
 
-  csv_text(stabling_header, stabling_lines(plan.day.tomorrow, Night.new(plan)))
+  csv_text(stabling_header, stabling_lines(plan.day.tomorrow, Night.new(plan)), :people)
 }
 
 spec fn says_stabled(line: [Text], tomorrow: [Trip], tonight: Night, at: Int) -> Bool {
@@ -244,20 +253,40 @@ fn train_line(tomorrow: [Trip], tonight: Night, at: Size) -> Line {
   ]
 }
 
-// Whether a CSV reader finds just these cells in the text, apart from a ' that stops a formula.
-spec fn reads_as(text: Str, header: Line, lines: [Line]) -> Bool {
-  csv.is_written_table(text, [header] + lines, ',', true)
+const trains_header: Line = ["train", "cars", "starts_at", "km", "due_km", "limit_km"]
+
+// A line for every train as it will stand in the morning, to serve as the next day's trains.csv.
+pub fn tomorrows_trains(plan: Plan) -> Text {
+  csv_text(trains_header, morning_lines(plan), :programs)
 }
 
-fn csv_text(header: Line, take lines: List<Line>) -> Text {
+fn morning_lines(plan: Plan) -> List<Line> {
+  Night.new(plan).trains.map(stabled => morning_line(stabled))
+}
+
+fn morning_line(stabled: Stabled) -> Line {
+  Train { name, cars, due_km, limit_km, .. } = stabled.train
+  [name, "{cars}", stabled.station, stabled.morning_km().text(), due_km.text(), limit_km.text()]
+}
+
+// Whether a CSV reader finds just these cells in the text, apart from any ' that's for people.
+spec fn reads_as(text: Str, header: Line, lines: [Line], audience: Audience) -> Bool {
+  csv.is_written_table(text, [header] + lines, ',', audience is :people)
+}
+
+fn csv_text(header: Line, take lines: List<Line>, audience: Audience) -> Text {
   proved require header.size > 0 and lines.all(line => line.size == header.size)
-  claim reads_as(result, header, old lines)
+  claim reads_as(result, header, old lines, audience)
 
   lines.insert(0, header)
-  var out = csv.Writer.for_people(',')
+  var out = match audience {
+    :people => csv.Writer.for_people(',')
+    :programs => csv.Writer.for_programs(',', line_ending: :lf)
+  }
+
   for at, line in lines {
     // What has been written reads back as the lines so far.
-    invariant csv.is_written_table(out.pending_text(), lines[..at], ',', true)
+    invariant csv.is_written_table(out.pending_text(), lines[..at], ',', audience is :people)
 
     spec before = out.pending_text()
     out.write_row(line)

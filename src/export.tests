@@ -3,6 +3,8 @@ import ./plain_day
 import ./plan as plans
 import ./run_day
 import ./small_day
+import ./timetable { Distance, Timetable }
+import ./timetable_files { Files }
 
 test "the workings give each train's trips, their faults, and what's uncovered" {
   expect workings(small_day.plan("101 102 | 201 302 |")).lines().join("\n") == """
@@ -101,4 +103,68 @@ test "the workings read back in order with every detail, even with an awkward na
       expect line[9].contains(wording.fault(train, trip, fault))
     }
   }
+}
+
+fn day_with_spare(kms: [Distance; 2] = [7990, 100]) -> Timetable {
+  timetable_files.parse(run_day.files_with_spare(kms))
+}
+
+test "tomorrow's trains start where they spend the night, with or without a siding" {
+  var day = day_with_spare()
+  if each(false, true) { day.stations[1].sidings = [] }
+  expect tomorrows_trains(small_day.plan_on(day, "101")).lines() == [
+    "train,cars,starts_at,km,due_km,limit_km",
+    "R1,12,TNA,8040.00,8000.00,8600.00",
+    "R2,12,KYN,100.00,8000.00,8600.00",
+  ]
+}
+
+test "of two due trains, only the one that's booked starts tomorrow on 0 km" {
+  var day = day_with_spare([7990, 8100])
+  (day.trips[0].to, day.trains[1].starts_at) = ("CLA", "CLA")
+  if each(false, true) { day.stations[2].sidings = [] }
+  expect tomorrows_trains(small_day.plan_on(day, "101")).lines()[1..]
+    == ["R1,12,CLA,8040.00,8000.00,8600.00", "R2,12,CLA,0.00,8000.00,8600.00"]
+}
+
+test "tomorrow's distance includes empty runs, and isn't held to any limit" {
+  (km, rows, line) = each(
+    (Distance(100), "101 TNA→CLA@22:05", "R1,12,CLA,168.00,8000.00,8600.00"),
+    (Distance(8570.25), "101", "R1,12,TNA,8620.25,8000.00,8600.00"),
+    (Distance(1_000_000), "101", "R1,12,TNA,1000050.00,8000.00,8600.00"),
+  )
+
+  expect tomorrows_trains(small_day.plan_on(day_with_spare([km, 100]), rows)).lines()[1] == line
+}
+
+test "tomorrow's trains read back as trains.csv, even with an awkward name" {
+  var day = day_with_spare()
+  day.trains[1].name = each("R2, spare", `=R"2"`, "-R2", "@R2", "'=R2", "लोकल")
+  trains = tomorrows_trains(small_day.plan_on(day, "101"))
+  expect timetable_files.parse(Files { ..run_day.files_with_spare(), trains }).trains
+    == [Train { ..day.trains[0], starts_at: "TNA", km: 8040 }, day.trains[1]]
+}
+
+test "on any day, the next one opens with each train as its row left it" (drawn: DrawnDay) {
+  plan = drawn.plan()
+  no_trips = "trip,from,departs,to,arrives,km,min_cars,max_cars"
+  next_day = timetable_files.parse(Files {
+    stations: "station,turnaround,sidings,inspections,inspection_minutes\n"
+      + plan.day.stations.map(station => "{station.code},0,,0,0\n").join(""),
+    trains: tomorrows_trains(plan),
+    trips: no_trips,
+    tomorrow: no_trips,
+  })
+
+  var expected = copy plan.day.trains
+  for at, stabled in Night.new(plan).trains {
+    for trip in plan.trips_of(at) {
+      expected[at].starts_at = trip.to
+      expected[at].km += trip.km
+    }
+
+    if stabled.inspection is :booked { expected[at].km = 0 }
+  }
+
+  expect next_day.trains == expected
 }

@@ -17,6 +17,11 @@ pub data Stabled {
   inspection: Inspection,
 }
 
+// The distance since inspection with which the train starts tomorrow.
+pub fn Stabled.morning_km(self) -> Km {
+  if @inspection is :booked { 0 } else { @km }
+}
+
 pub data Night {
   trains: List<Stabled>,
   sidings: List<Siding>,
@@ -223,11 +228,10 @@ pub spec fn is_ready_for(stabled: Stabled, trip: Trip) -> Bool {
 fn can_start(stabled: Stabled, trip: Trip) -> Bool {
   claim result == is_ready_for(stabled, trip)
 
-  km_since_inspection: Km = if stabled.inspection is :booked { 0 } else { stabled.km }
   stabled.station == trip.from
     and checks.length_suits(stabled.train, trip)
     and minutes_per_day + trip.departs - stabled.free_at >= trip.turnaround
-    and km_since_inspection <= stabled.train.limit_km - trip.km
+    and stabled.morning_km() <= stabled.train.limit_km - trip.km
 }
 
 pub fn Night.has_siding(self, train: Size) -> Bool { @occupants.has(train) }

@@ -37,4 +37,9 @@ pub fn plan(rows: Str, kms: [Distance] = [100], trips: [Str] = [], tomorrow: [St
   small_day.plan_on(timetable_files.parse(files(kms, trips, tomorrow)), rows)
 }
 
+// R1 and R2, with 101 as the only trip, and TNA to CLA as the only route.
+pub fn files_with_spare(kms: [Distance; 2] = [7990, 100]) -> Files {
+  Files { ..files(kms), trips: files().trips, routes: "from,to,minutes,km\nTNA,CLA,25,18\n" }
+}
+
 fn trip_lines(trips: [Str]) -> Text { trips.map(trip => "{trip},50,12,15\n").join("") }
