@@ -59,11 +59,13 @@ pub fn Saver.save(edit self, folder: Path, plan: Plan) {
   @own_text = text
 }
 
+const copy_prefix = "links-replaced-"
+
 // Returns the copy's name. Keeping the same contents again, as a retry does, makes no second copy.
 fn keep_copy(folder: Path, contents: [u8]) -> Text {
   var number = 1
   loop {
-    name = "links-replaced-{number}.csv"
+    name = "{copy_prefix}{number}.csv"
     if read_if_there("{folder}/{name}") is some(other) and other != contents {
       number += 1
     } else {
@@ -71,6 +73,11 @@ fn keep_copy(folder: Path, contents: [u8]) -> Text {
       return name
     }
   }
+}
+
+fn is_name_of_copy(name: Str) -> Bool {
+  number = name.strip_prefix(copy_prefix)?.strip_suffix(".csv") else return false
+  number.parse_digits(10) is not none
 }
 
 fn read_if_there(path: Path) -> List<u8>? {
@@ -109,7 +116,7 @@ pub UnsafeLink is Shown {
 pub data HalfExported { reason: system.FsError }
 
 pub fn save_exports(folder: Path, plan: Plan) {
-  refuse_unsafe_links(folder)
+  refuse_unsafe_links(folder, [workings_name, stabling_name])
 
   // A Folder follows no link, not even one that's been made since that check.
   opened = io.Folder.open_to_edit(folder)
@@ -119,8 +126,31 @@ pub fn save_exports(folder: Path, plan: Plan) {
   }
 }
 
-fn refuse_unsafe_links(folder: Path) {
-  exports = [workings_name, stabling_name]
+// A file that an export may not replace, though the user has named it.
+pub type Protected = input | kept_copy
+
+pub Protected is Shown {
+  fn text(self) -> Text {
+    match self {
+      :input => "the day is read from that file. Choose another name."
+      :kept_copy => "it may be the only copy of an earlier {links_file.name}. Choose another name."
+    }
+  }
+}
+
+pub fn save_tomorrows_trains(folder: Path, name: Str, plan: Plan) {
+  refuse_protected(folder, name)
+  refuse_unsafe_links(folder, [name])
+  io.Folder.open_to_edit(folder).save(name, export.tomorrows_trains(plan))
+}
+
+fn refuse_protected(folder: Path, name: Str) {
+  lower_name = name.lower_ascii()  // Some disks ignore the case of a name.
+  if inputs.has(lower_name) { fail Protected.input }
+  if is_name_of_copy(lower_name) and io.exists("{folder}/{name}") { fail Protected.kept_copy }
+}
+
+fn refuse_unsafe_links(folder: Path, exports: [Str]) {
   for name in exports {
     if file_details.metadata("{folder}/{name}", follow: false)?.kind == :link {
       fail UnsafeLink.is_export(name)
@@ -131,7 +161,9 @@ fn refuse_unsafe_links(folder: Path) {
     target = final_name(folder, name) catch e { fail UnsafeLink.cannot_follow(name, e.reason) }
 
     // Some disks ignore the case of a name.
-    if exports.has(target.lower_ascii()) { fail UnsafeLink.leads_to_export(name, target) }
+    if exports.any(exported => exported.equals_no_case_ascii(target)) {
+      fail UnsafeLink.leads_to_export(name, target)
+    }
   }
 }
 

@@ -316,11 +316,7 @@ fn text_at(name: Name) -> Text {
   io.read_text("day/{name.file}") catch e { "{e.reason}" }
 }
 
-test "whatever the folder's links, an export changes nothing but its own two files" (
-  links: Links,
-  is_there: [Bool; 9],
-) with Fs, Disk, FileInfo, FileControl = FakeDisk.new() {
-  run_as_written()
+fn fill_folder(links: Links, is_there: [Bool; 9]) {
   io.make_folders("day")
   for name in Name.all {
     if links.get(name) is some(target) {
@@ -329,7 +325,14 @@ test "whatever the folder's links, an export changes nothing but its own two fil
       io.save("day/{name.file}", "the old {name.file}")
     }
   }
+}
 
+test "whatever the folder's links, an export changes nothing but its own two files" (
+  links: Links,
+  is_there: [Bool; 9],
+) with Fs, Disk, FileInfo, FileControl = FakeDisk.new() {
+  run_as_written()
+  fill_folder(links, is_there)
   before = Name.all.map(name => text_at(name))
   plan = small_day.plan(all_covered)
   var is_refused = false
@@ -359,4 +362,66 @@ test "an export that fails halfway says which file it wrote" with scenarios {
     expect read_file("day/workings.csv")
       == export.workings(scenarios.main_host().run_function(() => load("day")))
   })
+}
+
+test "whatever the name and the folder's links, tomorrow's trains change none of the day's files" (
+  links: Links,
+  is_there: [Bool; 9],
+) with Fs, Disk, FileInfo, FileControl = FakeDisk.new() {
+  run_as_written()
+  fill_folder(links, is_there)
+  before = Name.all.map(name => text_at(name))
+  (chosen, plan) = (each(Name.all), small_day.plan(all_covered))
+  var is_refused = false
+  save_tomorrows_trains("day", chosen.file, plan) catch _ { is_refused = true }
+
+  inputs = Name.all.filter(name => not exported.has(name) and name != :other)
+  expect inputs.all(name => text_at(name) == before[Int(name)])
+  for name in Name.all {
+    is_new = not is_refused and end_of(links, name) == chosen
+    expect text_at(name) == if is_new { export.tomorrows_trains(plan) } else { before[Int(name)] }
+  }
+
+  is_safe =
+    not links.has(chosen) and inputs.all(name => end_of(links, name) is some(end) and end != chosen)
+  expect is_refused != is_safe
+}
+
+test "tomorrow's trains don't replace the day's files under another case of their names"
+    with Fs, Disk, FileInfo, FileControl = FakeDisk.new() {
+  run_as_written()
+  io.make_folders("day")
+  make_link("trips.csv", "Sat.csv")
+  plan = small_day.plan("")
+  expect save_tomorrows_trains("day", each("Trains.csv", "LINKS.csv"), plan) fails :input
+  expect save_tomorrows_trains("day", each("Sat.csv", "sAT.csv"), plan) fails :leads_to_export(
+    "trips.csv",
+    "Sat.csv",
+  )
+  expect io.list_names("day") == ["trips.csv"]
+}
+
+test "tomorrow's trains don't replace a kept copy of links.csv, nor does a copy replace them"
+    with Fs, Disk, FileInfo, FileControl = FakeDisk.new() {
+  run_as_written()
+  io.make_folders("day")
+  io.save("day/links.csv", "someone's work")
+  plan = small_day.plan("")
+  save_tomorrows_trains("day", "links-replaced-1.csv", plan)
+  var saver = Saver.new(plan)
+  saver.save("day", plan)
+
+  expect save_tomorrows_trains("day", "links-replaced-2.csv", plan) fails :kept_copy
+  expect io.read_text("day/links-replaced-2.csv") == "someone's work"
+  expect io.read_text("day/links-replaced-1.csv") == export.tomorrows_trains(plan)
+}
+
+test "tomorrow's trains replace a file whose name is only like one of the day's"
+    with Fs, Disk, FileInfo, FileControl = FakeDisk.new() {
+  run_as_written()
+  name = each("trains-2.csv", "trains..csv", "trains.csv.csv", "links-replaced-b.csv")
+  io.make_folders("day")
+  io.save("day/{name}", "old")
+  save_tomorrows_trains("day", name, small_day.plan(""))
+  expect io.read_text("day/{name}") == export.tomorrows_trains(small_day.plan(""))
 }
