@@ -16,6 +16,7 @@ const keys = """
   z, Z        undo, redo
   Tab         turn to the night, and to the uncovered trips
   e           export workings.csv and stabling.csv
+  E           export tomorrow's trains, under a name of your own
   q           quit (each change is saved as it's made)
 
   !           a fault, no siding, or a missed inspection

@@ -9,6 +9,7 @@ import terminal
 import extra/term_ui as ui
 import ./app { App }
 import ./links_file
+import ./review { Review }
 import ./storage { HalfExported, Saver }
 import ./view { Screen }
 
@@ -47,9 +48,24 @@ fn State.export(edit self, folder: Path) {
     return
   }
 
-  uncovered = app.review.uncovered.size.with_noun("uncovered trip", "uncovered trips")
-  faults = app.review.faulty_cells().size.with_noun("fault", "faults")
-  app.notice = "Wrote workings.csv and stabling.csv, with {uncovered} and {faults}."
+  app.notice = export_notice("workings.csv and stabling.csv", app.review.value)
+}
+
+fn State.export_trains(edit self, folder: Path, name: Str) {
+  review = @screen.app.review
+  storage.save_tomorrows_trains(folder, name, review.plan) catch e {
+    reason = if e is io.Error(error) { "{error.reason}" } else { "{e}" }
+    @screen.trains_notice = "{name} wasn't written: {reason}"
+    return
+  }
+
+  @screen.trains_notice = export_notice(name, review.value)
+}
+
+fn export_notice(files: Str, review: Review) -> Text {
+  uncovered = review.uncovered.size.with_noun("uncovered trip", "uncovered trips")
+  faults = review.faulty_cells().size.with_noun("fault", "faults")
+  "Wrote {files}, with {uncovered} and {faults}."
 }
 
 // A change is saved in the pass that makes it, so no frame shows it before it's on the disk.
@@ -58,6 +74,7 @@ fn State.show(edit self, folder: Path) {
   is_retry_due = @screen.save_error is not none and ui.every("retry", save_retry_interval)
   if @has_new_changes() or is_retry_due { @save(folder) }
   if replace(edit @screen.wants_export, false) { @export(folder) }
+  if @screen.wanted_trains_file.take() is some(name) { @export_trains(folder, name) }
 }
 
 // Takes over the terminal, runs the view until it ends, and then puts the terminal back.

@@ -10,6 +10,7 @@ import ./desk as desks { Desk, all_covered, delete, down, right, up }
 import ./main
 import ./run_day
 import ./small_day
+import ./timetable { Distance }
 
 fn screen(app: HostProcess) -> Text {
   var pane = tui.Pane.new(80, 24, 0)
@@ -200,13 +201,14 @@ test "e exports the workings and the stabling" with scenarios {
 }
 
 // R1 has worked 101, and is due at TNA.
-fn write_run_day() {
-  files = run_day.files([7990])
+fn write_run_day() { write_with_101_worked(run_day.files([7990])) }
+
+fn write_with_101_worked(files: Files) {
   write_file("day/stations.csv", files.stations)
   write_file("day/trains.csv", files.trains)
   write_file("day/trips.csv", files.trips)
   write_file("day/tomorrow.csv", files.tomorrow)
-  write_file("day/routes.csv", run_day.routes)
+  if files.routes is some(routes) { write_file("day/routes.csv", routes) }
   write_file("day/links.csv", "train,trip\nR1,101\n")
 }
 
@@ -424,4 +426,109 @@ test "tomorrow's trains replace a file whose name is only like one of the day's"
   io.save("day/{name}", "old")
   save_tomorrows_trains("day", name, small_day.plan(""))
   expect io.read_text("day/{name}") == export.tomorrows_trains(small_day.plan(""))
+}
+
+fn open_day_with_spare(km: Distance = 7990) -> HostProcess {
+  write_with_101_worked(run_day.files_with_spare([km, 100]))
+  open("0 uncovered")
+}
+
+// The names in the folder, apart from the timetable's and links.csv.
+fn new_names() -> List<Text> {
+  scenarios.main_host()
+    .run_function(() => io.list_names("day"))
+    .filter(name => not inputs.has(name))
+}
+
+const wrote_sat = "Wrote sat.csv, with 0 uncovered trips and 0 faults."
+
+fn trains_with(first_line: Str) -> Text {
+  "train,cars,starts_at,km,due_km,limit_km\n{first_line}\nR2,12,KYN,100.00,8000.00,8600.00\n"
+}
+
+test "E writes just the one file, from any page, and it survives a power cut" with scenarios {
+  tabs = each("", "\t", "\t\t")
+  scenarios.run(main.main, autostart: false, () => {
+    press(open_day_with_spare(), "{tabs}Esat\r", wrote_sat)
+    power_loss()
+    scenarios.main_host().start()
+    expect read_file("day/sat.csv") == trains_with("R1,12,TNA,8040.00,8000.00,8600.00")
+    expect new_names() == ["sat.csv"]
+  })
+}
+
+test "E replaces its file, and isn't a step for undo" with scenarios {
+  scenarios.run(main.main, autostart: false, () => {
+    app = open_day_with_spare()
+    press(app, "Esat\r", wrote_sat)
+    press(app, "{right}r\r", "R1 runs empty")
+    press(app, "Esat.csv\r", wrote_sat)
+    inspected = trains_with("R1,12,CLA,0.00,8000.00,8600.00")
+    expect read_file("day/sat.csv") == inspected
+    press(app, "z", "1 night problem")
+    expect not screen(app).contains("→CLA") and not screen(app).contains("Wrote")
+    expect read_file("day/sat.csv") == inspected and new_names() == ["sat.csv"]
+  })
+}
+
+test "faults and uncovered trips don't stop E, which counts them" with scenarios {
+  scenarios.run(main.main, autostart: false, () => {
+    app = open_day_with_spare(8570.25)
+    press(app, "Esat\r", "Wrote sat.csv, with 0 uncovered trips and 1 fault.")
+    expect read_file("day/sat.csv") == trains_with("R1,12,TNA,8620.25,8000.00,8600.00")
+    press(app, "{delete}Esat\r", "Wrote sat.csv, with 1 uncovered trip and 0 faults.")
+    expect read_file("day/sat.csv") == trains_with("R1,12,KYN,8570.25,8000.00,8600.00")
+  })
+}
+
+test "E writes nothing for a bad name or Esc, and a name's letters neither quit nor undo"
+    with scenarios {
+  scenarios.run(main.main, autostart: false, () => {
+    app = open_day_with_spare()
+    for name in ["", ".sat", "../sat", "plan b", "a".repeat(31)] { app.type_text("E{name}\r\x1b") }
+    app.type_text("Esat\x1b")
+    scenarios.wait(1s)
+    press(app, "{delete}Equizz\x7f\r", "Wrote quiz.csv, with 1 uncovered trip and 0 faults.")
+    expect new_names() == ["quiz.csv"] and read_file("sat.csv") is none
+  })
+}
+
+test "E says why its file wasn't written, and the program goes on" with scenarios {
+  (name, reason) = each(
+    ("sat", "it's a folder"),
+    ("trains", "the day is read from that file."),
+    ("sun", "sun.csv is a symbolic link."),
+  )
+
+  scenarios.run(main.main, autostart: false, () => {
+    app = open_day_with_spare()
+    scenarios.main_host().run_function(() => {
+      io.make_folders("day/sat.csv")
+      make_link("sun.csv", "trains.csv")
+    })
+
+    press(app, "E{name}\r", "{name}.csv wasn't written: {reason}")
+    press(app, "z", "There's nothing to undo.")
+    expect read_file("day/links.csv") == "train,trip\nR1,101\n"
+    expect read_file("day/trains.csv") == run_day.files_with_spare().trains
+    expect new_names() == ["sat.csv", "sun.csv"]
+  })
+}
+
+test "on a full disk, E says so and keeps the last export" with scenarios {
+  scenarios.run(main.main, autostart: false, () => {
+    app = open_day_with_spare()
+    write_file("day/sat.csv", "old")
+    set_disk_fault(:full)
+    press(app, "Esat\r", "sat.csv wasn't written: {system.FsError.full}")
+    expect read_file("day/sat.csv") == "old" and new_names() == ["sat.csv"]
+  })
+}
+
+test "the longest name doesn't push E's reason off the screen" with scenarios {
+  scenarios.run(main.main, autostart: false, () => {
+    (app, name) = (open_day_with_spare(), "a".repeat(30))
+    scenarios.main_host().run_function(() => make_link("{name}.csv", "trains.csv"))
+    press(app, "E{name}\r", "is a symbolic link.")
+  })
 }

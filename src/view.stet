@@ -4,6 +4,7 @@ import ./app { App }
 import ./details_view
 import ./entry_dialog { Entry }
 import ./exchange_dialog { Chooser }
+import ./export_dialog { Namer }
 import ./find_dialog { Finder }
 import ./grid_view
 import ./help_dialog
@@ -12,7 +13,13 @@ import ./run_dialog { RunChooser }
 import ./styles
 import ./uncovered_view
 
-pub type Dialog = entry(Entry) | exchange(Chooser) | run(RunChooser) | find(Finder) | help
+pub type Dialog =
+  | entry(Entry)
+  | exchange(Chooser)
+  | run(RunChooser)
+  | find(Finder)
+  | export(Namer)
+  | help
 
 pub table Page | title: Str  | keys: Str {
   workings     | "Workings"  | "0-9 add  Del remove  x exchange  z undo"
@@ -28,6 +35,8 @@ pub data Screen {
   dialog: Dialog? = none,
   // The view has no files. Main does the saving and exporting, and these are how they talk.
   wants_export: Bool = false,
+  wanted_trains_file: Text? = none,
+  trains_notice: Text? = none,  // This one wraps, or a long name would push its end off the screen.
   save_error: Text? = none,
   save_warning: Text? = none,
 }
@@ -36,6 +45,7 @@ pub data Screen {
 pub fn show(edit screen: Screen) {
   ui.intercept_keys(event => {
     screen.app.notice.clear()  // A notice lasts until the next key.
+    screen.trains_notice = none
     if screen.dialog is not none { return false }
     match event {
       :key(:tab, :plain) => screen.turn_page(1)
@@ -59,6 +69,7 @@ pub fn show(edit screen: Screen) {
   if ui.is_pressed(:char('z')) { screen.app.undo() }
   if ui.is_pressed(:char('Z')) { screen.app.redo() }
   if ui.is_pressed(:char('e')) { screen.wants_export = true }
+  if ui.is_pressed(:char('E')) { screen.dialog = :export(Namer.new()) }
   if ui.is_pressed(:char('?')) { screen.dialog = :help }
   if ui.is_pressed(:char('q')) { ui.quit() }
   show_dialog(edit screen)
@@ -102,6 +113,7 @@ fn show_dialog(edit screen: Screen) {
     :exchange(chooser) => chooser.show(edit screen.app)
     :run(chooser) => chooser.show(edit screen.app)
     :find(finder) => finder.show(edit screen.app)
+    :export(namer) => namer.show(edit screen.wanted_trains_file)
     :help => help_dialog.show()
   }
 
@@ -132,6 +144,7 @@ fn tally(text: Str, count: Size) {
 }
 
 fn status_line(screen: Screen) {
+  if screen.trains_notice is some(notice) { return ui.text(notice, style: styles.warning) }
   if not screen.app.notice.is_empty() { return ui.label(screen.app.notice, style: styles.warning) }
   ui.label("{screen.page.keys}  Tab page  e export  ? keys  q quit", style: styles.muted)
 }

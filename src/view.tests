@@ -172,6 +172,8 @@ test "/ finds a trip or a train" {
 test "? lists the keys" {
   var desk = Desk.new("")
   expect desk.press("?").contains("z, Z undo, redo")
+  screen = desk.press("")
+  expect screen.contains("E export tomorrow's trains") and screen.contains("Esc close")
   expect not desk.press("\x1b").contains("z, Z undo, redo")
 }
 
@@ -208,6 +210,7 @@ const keys = [
   "r\r",
   "R\r",
   "24:30",
+  "E",
 ]
 
 test "any keys, on a screen of any size, leave a plan that undoes to the first" (

@@ -1,0 +1,54 @@
+// Naming the file for tomorrow's trains.
+import extra/term_ui as ui
+import ./styles
+
+const max_name_size = 30
+
+table NameProblem | message: Str {
+  empty           | "Type a name first."
+  bad_character   | "A name may only have A-Z, a-z, 0-9, -, _ and ."
+  bad_start       | "A name must start with a letter or a digit."
+  too_long        | "A name may have at most 30 characters."
+}
+
+fn name_problem(name: [u8]) -> NameProblem? {
+  first = name.first() else return :empty
+  if not name.all(byte => is_letter_or_digit(byte) or byte is '-' | '_' | '.') {
+    return :bad_character
+  }
+
+  if not is_letter_or_digit(first) { return :bad_start }
+  if name.size > max_name_size { :too_long } else { none }
+}
+
+fn is_letter_or_digit(byte: u8) -> Bool { byte.is_letter() or byte.is_digit() }
+
+pub type Namer { typed: Text = "", problem: NameProblem? = none }
+
+pub fn Namer.new() -> Namer { Namer {} }
+
+// Returns whether the dialog is finished. Unless it's canceled, it sets `file_name` as it finishes.
+pub fn Namer.show(edit self, edit file_name: Text?) -> Bool {
+  var is_done = false
+  ui.dialog("export", "Export tomorrow's trains", width: :fixed(60), () => {
+    before = copy @typed
+    is_submitted = ui.text_input("name", edit @typed, placeholder: "Name of the file")
+    if @typed != before { @problem = none }
+    if is_submitted { is_done = @submit(edit file_name) }
+    match @problem {
+      none => ui.label("Enter export  Esc cancel", style: styles.muted)
+      some(problem) => ui.text(problem.message, style: styles.bad)
+    }
+
+    if ui.is_pressed(:escape) { is_done = true }
+  })
+
+  is_done
+}
+
+fn Namer.submit(edit self, edit file_name: Text?) -> Bool {
+  @problem = name_problem(@typed)
+  if @problem is not none { return false }
+  file_name = if @typed.ends_with(".csv") { @typed } else { @typed + ".csv" }
+  true
+}
