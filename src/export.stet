@@ -5,8 +5,8 @@ import ./checks { Fault }
 import ./exchange { is_sound }
 import ./matching { times_held }
 import ./night { Night, Stabled }
-import ./plan { Plan, times_worked }
-import ./timetable { Duty, Train, Trip, clock }
+import ./plan { Plan, row_trips, times_worked }
+import ./timetable { Duty, Km, Train, Trip, clock }
 import ./wording
 
 type Line = List<Text>
@@ -257,10 +257,41 @@ const trains_header: Line = ["train", "cars", "starts_at", "km", "due_km", "limi
 
 // A line for every train as it will stand in the morning, to serve as the next day's trains.csv.
 pub fn tomorrows_trains(plan: Plan) -> Text {
+  claim reads_as(result, trains_header, morning_lines(plan), :programs)
+
   csv_text(trains_header, morning_lines(plan), :programs)
 }
 
+spec fn says_morning(line: [Text], train: Train, stabled: Stabled) -> Bool {
+  km: Km = if stabled.inspection is :booked { 0 } else { stabled.km }
+  line.size == 6
+    and line[0] == train.name
+    and line[1] == "{train.cars}"
+    and line[2] == stabled.station
+    and line[3] == km.text()
+    and line[4] == train.due_km.text()
+    and line[5] == train.limit_km.text()
+}
+
 fn morning_lines(plan: Plan) -> List<Line> {
+  claim result.size == plan.day.trains.size
+  claim every at, train in plan.day.trains {
+    says_morning(result[at], train, Night.new(plan).trains[at])
+  }
+
+  // No train is listed twice.
+  claim every later in 0..result.size {
+    every earlier in 0..later { result[earlier][0] != result[later][0] }
+  }
+
+  // No inspection is hidden: unless one is booked, a train carries over all that it has run.
+  claim every at, stabled in Night.new(plan).trains {
+    stabled.inspection is :booked
+      or (result[at][3] == stabled.km.text()
+        and stabled.km.units
+          == plan.day.trains[at].km.units + row_trips(plan, at).sum(trip => trip.km.units))
+  }
+
   Night.new(plan).trains.map(stabled => morning_line(stabled))
 }
 

@@ -11,7 +11,15 @@ table NameProblem | message: Str {
   too_long        | "A name may have at most 30 characters."
 }
 
+spec fn is_good_name(name: [u8]) -> Bool {
+  1 <= name.size <= 30
+    and name[0] is 'A'..='Z' | 'a'..='z' | '0'..='9'
+    and every byte in name { byte is 'A'..='Z' | 'a'..='z' | '0'..='9' | '-' | '_' | '.' }
+}
+
 fn name_problem(name: [u8]) -> NameProblem? {
+  claim (result is none) == is_good_name(name)
+
   first = name.first() else return :empty
   if not name.all(byte => is_letter_or_digit(byte) or byte is '-' | '_' | '.') {
     return :bad_character
