@@ -47,6 +47,10 @@ def rows(path):
         return list(csv.DictReader(file))
 
 
+def contents(folder):
+    return {path.name: path.exists() and path.read_bytes() for path in folder.iterdir()}
+
+
 def check_sample():
     """Follows the walk through the sample in README.md."""
     shutil.copytree(SAMPLE, "day")
@@ -89,12 +93,24 @@ def check_links():
         (folder / link).unlink(missing_ok=True)
         (folder / link).symlink_to(target)
 
-        def contents():
-            return {path.name: path.exists() and path.read_bytes() for path in folder.iterdir()}
-
-        before = contents()
+        before = contents(folder)
         run(folder, "e")
-        assert contents() == before, (link, target)
+        assert contents(folder) == before, (link, target)
+
+
+def check_protected_names():
+    """On a real disk, E changes none of the day's files, by name or through a link."""
+    folder = pathlib.Path(shutil.copytree(SAMPLE, "protected"))
+    (folder / "links-replaced-1.csv").write_text("someone's work")
+    (folder / "trips.csv").rename(folder / "weekday.csv")
+    (folder / "trips.csv").symlink_to("weekday.csv")
+    (folder / "soft.csv").symlink_to("trains.csv")
+    os.link(folder / "trains.csv", folder / "hard.csv")
+
+    before = contents(folder)
+    run(folder, "".join(f"E{name}\r" for name in before))
+    after = contents(folder)
+    assert after.pop("hard.csv") != before.pop("hard.csv") and after == before
 
 
 def write_large_day(folder, trains):
@@ -173,9 +189,31 @@ def check_large_fleet_run():
     assert empty["status"] == "empty" and empty["departs"] >= "23:30"
 
 
+def check_next_day():
+    """A large day's list of trains agrees with its night, and opens as the next day's."""
+    write_large_day("friday", 1500)
+    run("friday", "eEsat\r")
+    trains = rows("friday/sat.csv")
+    assert [(row["train"], row["starts_at"], row["km"]) for row in trains] == [
+        (row["train"], row["station"], "0.00" if row["inspection"] == "booked" else row["km_since_inspection"])
+        for row in rows("friday/stabling.csv")[:1500]
+    ]
+    assert any(row["km"] == "0.00" for row in trains)
+
+    write_large_day("saturday", 1500)
+    os.remove("saturday/links.csv")
+    shutil.copy("friday/sat.csv", "saturday/trains.csv")
+    run("saturday", "e")
+    assert [(row["train"], row["starts_at"], row["km"]) for row in trains] == [
+        (row["train"], row["station"], row["km_since_inspection"]) for row in rows("saturday/stabling.csv")[:1500]
+    ]
+
+
 if __name__ == "__main__":
     check_sample()
     check_sample_run()
     check_links()
+    check_protected_names()
     check_large_day()
     check_large_fleet_run()
+    check_next_day()
