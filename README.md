@@ -17,7 +17,7 @@ The sample is a made-up day on the Central line, with two things to mend:
    exchanges, and Enter to make the best. Or press Up, End, `r` and Enter to run it empty to Kurla,
    and then `R` and Enter to send another train to Thane in its place.
 
-Then press Tab to see the night, and `e` to export.
+Then press Tab to see the night, `e` to export, and `E` to write tomorrow's list of trains.
 
 ## Keys
 | Key | What it does |
@@ -33,7 +33,9 @@ Then press Tab to see the night, and `e` to export.
 | `f`, `/` | Go to the next fault (`!`), or find a trip or a train |
 | `z`, `Z` | Undo, redo |
 | Tab | Turn to the night, and to the uncovered trips |
-| `e`, `?`, `q` | Export, list the keys, quit |
+| `e` | Export the workings and the stabling |
+| `E` | Export tomorrow's trains, under a name of your own |
+| `?`, `q` | List the keys, quit |
 
 A run leaves as early as it can. To hold it back, type a time such as `22:30` in either list.
 
@@ -57,6 +59,13 @@ come from routes.csv.
 `e` writes workings.csv, with a line for every trip and run and the uncovered trips last, and
 stabling.csv, with a line for every train and for each first departure that has none. If either is a
 symbolic link, it writes neither. A run has an empty `trip`, and the status `empty` or `fault`.
+
+`E` asks for a name, such as `sat`, and writes sat.csv, which can serve as the next day's trains.csv.
+Each train starts where it spends the night, on tonight's distance, or on 0 if its inspection is
+booked. A name has 1 to 30 characters from A-Z, a-z, 0-9, `-`, `_` and `.`, and starts with a letter
+or a digit. A file of that name is replaced without asking, unless it's one of the five above,
+links.csv, a kept copy of links.csv or a symbolic link. So you can't export as `trains`: choose
+another name, and copy that file into the next day's folder as trains.csv.
 
 ## What's proved
 These are proved for every timetable that the program accepts.
@@ -113,6 +122,11 @@ What you see and export:
   there are runs, none says `uncovered`, and for each run there's one with its train and status.
 - The text of stabling.csv has a line for each train, with its station, siding, inspection, first
   departure and status in that night, and one for each first departure that has no train.
+- The text of tomorrow's trains has one line for each train, in today's order, with its name, cars,
+  `due_km` and `limit_km`, and the station where it spends that night. Its distance is 0 if its
+  inspection is booked, and otherwise this morning's plus all of its trips and runs.
+- The check of a name for `E` passes exactly those with the length and characters given above. That
+  the box obeys it, and adds `.csv`, is only tested.
 
 The proofs start from the cells as they were read, and end before a screen is drawn or a file is
 written. They don't show that the program never panics or hangs. Indexes and arithmetic are checked
@@ -126,13 +140,15 @@ These are only tested:
 - The counts that are shown with each run, the order of the runs, and which of them `R` lists.
   That's compared with a slow model that works out the whole night for each.
 - The reasons that are given for the routes that aren't offered.
-- The exports' other columns, such as times and distances, and the order of the workings.
+- The other columns of `e`'s files, such as times and distances, and the order of the workings.
+- That tomorrow's trains have two decimals in each distance, and read back as trains.csv.
 - The screens' text, the keys, the previews with the faults that they carry over or give, and undo
   and redo. Colours aren't tested.
 - That links.csv reads back as the plan that was saved, with its runs.
 - Saving and writing the exports, including a power cut, a full disk, a second copy of the
   program and edits to links.csv while it runs. So is that an export never changes the timetable's
-  files or links.csv, whatever symbolic links the folder has.
+  files or links.csv, whatever symbolic links the folder has or name `E` is given, and that `E`
+  doesn't replace a kept copy of links.csv.
 
 With 300 trains, 4,200 trips and 420 routes, a change takes about 5 ms, `r` and `R` about a tenth of
 a second, and `X` under a second. `X` slows steeply beyond that: with 1,500 trains through one
