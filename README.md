@@ -68,79 +68,84 @@ links.csv, a kept copy of links.csv or a symbolic link. So you can't export as `
 another name, and copy that file into the next day's folder as trains.csv.
 
 ## What's proved
-These are proved for every timetable that the program accepts.
+These are proved for every timetable that the program accepts. The proofs start once its files have
+been read, and end before a screen is drawn or a file is written.
 
 The day:
-- No station, train, trip or route is listed twice in its file, every station that's named is in
-  stations.csv, and a trip's or a route's turnaround is that of the station it leaves from. A route
-  joins two different stations.
+- The timetable has no station, train, trip or route twice, and names only stations that are in
+  stations.csv. A route joins two different stations. The turnaround before a trip or a run is that
+  of the station it leaves from.
 - Each trip is in exactly one row, once, or else is listed once as uncovered. A row is always in
   order of departure, with a run after any trip that leaves in the same minute.
 - A trip has a fault exactly when its train is at another station, has no time to turn, is the wrong
   length, or would pass its inspection limit.
-- A trip that's said to fit a place in a row has no fault there, and leaves each later trip that had
-  none with time to turn and within the limit.
-- An exchange is offered exactly when both trains are at the same station, at least one has a trip
-  left, and each can take over from the other: its first new trip leaves from there after time to
-  turn, its length suits every new trip, and its whole new day is within its limit.
-- An exchange swaps the rest of those two rows, touches no other, and never gives a sound trip a
-  fault.
+- A trip that's said to fit a place in a row has no fault there. Each later trip that had no fault
+  still has time to turn and is within the limit, but its train may now be at the wrong station.
+- An exchange is allowed exactly when both trains are at the same station, at least one has a trip
+  left, and each can take whatever trips it's given. That means that the first leaves from there
+  after time to turn, its length suits them all, and it ends the day within its limit.
+- An exchange swaps the rest of those two rows, and touches no other. It never gives a fault to a
+  trip that had none, but a gap or a short turn further along a row goes with those trips.
 
 Empty runs:
 - A run has its route's stations, minutes and distance, suits any length, and arrives by 47:59. What
   this page says of a trip's faults, of exchanges and of the night holds for runs too.
 - A run is in one row, and only trips are listed as uncovered. Adding or removing a run changes no
   other cell, and entering or moving a trip leaves every run as it was, with its train.
-- A run is offered at a cell exactly when it leaves as early as the train and the given time allow,
-  has no fault, is in time for what comes next, and leaves the whole day within the train's limit.
-- A run that's offered goes into that cell, and everything later in the row that had time to turn
-  still has. Which of these runs `R` lists, and the order of both lists, are only tested.
+- The runs that are found for a cell are exactly those that leave as early as the train and the
+  typed time allow, have no fault, are in time for what comes next, and keep the train's whole day
+  within its limit.
+- Such a run goes into that cell, and everything later in the row that had time to turn still has.
+  It may leave the train at the wrong station for its next trip.
 
 The night:
-- A train spends the night where its row ends, and is due exactly when it has reached its `due_km`.
+- A train's night is counted at the station where its row ends, however late it gets there. It's due
+  for inspection exactly when it has reached its `due_km`.
 - A station books no more inspections than it has places, and only for due trains that end there. A
-  due train misses out only if every place went to one with no more distance left. A booked train
-  waits that station's `inspection_minutes` from its latest arrival, and no other train waits.
+  due train misses out only if every place went to a train with the same distance left, or less.
+- A booked train is free once that station's `inspection_minutes` have passed since its latest
+  arrival, which may be well into the next day. Any other train is free when it arrives.
 - A siding holds at most one train, which is at its station and fits it, and a train holds at most
   one siding. For any length, a station stables no more trains of that length or more than it has
   sidings for.
 - A train that's booked for inspection goes without a siding only if every one that it fits holds
   another booked train.
-- A first departure goes to at most one train, and a train gets at most one, for which it's in the
-  right place in time, with the length and distance left. None is left uncovered while such a train
-  stands spare.
-- No first departure goes to a train that has no siding or missed its inspection while a train with
-  neither problem, which could take it, has none.
+- A first departure goes to at most one train, and a train gets at most one. That train is at the
+  right station in time, with the right length and enough distance left. No first departure is left
+  uncovered while such a train stands spare.
+- A train that has no siding or missed its inspection gets a first departure only if no spare train
+  without those problems could take it.
 - Every train that was given no siding, every missed inspection, and every first departure that was
   given no train is listed as a problem.
 
 What you see and export:
-- The faults, uncovered trips, night, problems and `⇄` marks that the three pages are drawn from are
-  those of the current plan and cursor. Drawing them is only tested.
-- The text of workings.csv has one line for each trip. It names the trip's train and says `fault`
-  exactly when the trip has one, or else it says `uncovered`. It has as many lines with no trip as
-  there are runs, none says `uncovered`, and for each run there's one with its train and status.
-- The text of stabling.csv has a line for each train, with its station, siding, inspection, first
-  departure and status in that night, and one for each first departure that has no train.
-- The text of tomorrow's trains has one line for each train, in today's order, with its name, cars,
-  `due_km` and `limit_km`, and the station where it spends that night. Its distance is 0 if its
-  inspection is booked, and otherwise this morning's plus all of its trips and runs.
+- The three pages are drawn from the faults, uncovered trips, night and problems of the current plan,
+  and the `⇄` marks from the exchanges that are allowed at the cursor.
+- workings.csv has one line for each trip. It names the trip's train and says `fault` exactly when
+  the trip has one, or else it says `uncovered`. It has as many lines with no trip as there are runs.
+  None of those says `uncovered`, and for each run there's one with its train and status.
+- stabling.csv has a line for each train, with that night's station, siding, inspection, first
+  departure and status, and one for each first departure that has no train.
+- The list of tomorrow's trains has one line for each train, in today's order, with its name, cars,
+  `due_km` and `limit_km`, and the station where its row ends. Its distance is 0 if its inspection is
+  booked, and otherwise this morning's plus all of its trips and runs.
 - The check of a name for `E` passes exactly those with the length and characters given above. That
   the box obeys it, and adds `.csv`, is only tested.
 
-The proofs start from the cells as they were read, and end before a screen is drawn or a file is
-written. They don't show that the program never panics or hangs. Indexes and arithmetic are checked
-at run time, and so is that the exchange or run which you pick is one that's allowed.
+The proofs don't show that the program never crashes or hangs. Indexes and arithmetic are checked as
+it runs, and the exchange or run that you pick is checked again before it's made.
 
 These are only tested:
-- That each cell of a file is read into the right field, and the messages for mistakes.
+- That every line of a file is read, with each cell in the right field, and the messages for mistakes.
 - That as many trains and departures as possible get a siding or a train, which go without, and that
   as few trains with a problem as possible are sent out. That's compared with an exhaustive search.
 - Which fault is named, and that a trip which would fit is suggested.
-- The counts that are shown with each run, the order of the runs, and which of them `R` lists.
-  That's compared with a slow model that works out the whole night for each.
+- That `x` and `X` list the exchanges that are allowed, with the best first.
+- That `r` lists every run that's found, which of them `R` lists, their order, and the counts that
+  are shown with each. That's compared with a slow model that works out the whole night for each.
 - The reasons that are given for the routes that aren't offered.
-- The other columns of `e`'s files, such as times and distances, and the order of the workings.
+- The exports' headings, the other columns of `e`'s files, such as times and distances, and the order
+  of the workings.
 - That tomorrow's trains have two decimals in each distance, and read back as trains.csv.
 - The screens' text, the keys, the previews with the faults that they carry over or give, and undo
   and redo. Colours aren't tested.
