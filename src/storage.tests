@@ -532,3 +532,35 @@ test "the longest name doesn't push E's reason off the screen" with scenarios {
     press(app, "E{name}\r", "is a symbolic link.")
   })
 }
+
+// Each file in the folder, with its text.
+fn files_in(folder: Str) -> List<(Text, Text?)> {
+  names = scenarios.main_host().run_function(() => io.list_names("./{folder}"))
+  names.map(name => (copy name, read_file("{folder}/{name}")))
+}
+
+fn copy_folder(from: Str, to: Str) {
+  for (name, text) in files_in(from) { write_file("{to}/{name}", text else panic("it's a file")) }
+}
+
+test "Friday's table leaves Saturday's folder alone, though that has taken its name"
+    with scenarios {
+  scenarios.run(main.main, autostart: false, () => {
+    write_sample()
+    friday = open("2 uncovered")
+    press(friday, "Enext\r", "Wrote next.csv")
+    scenarios.main_host().run_function(() => io.rename("day", "friday"))
+    copy_folder("friday", "day")
+    scenarios.main_host().run_function(() => io.copy_file("day/next.csv", "day/trains.csv"))
+    press(open("2 uncovered"), "Enext\r", "Wrote next.csv")
+    expect read_file("day/next.csv")?.contains("5201,12,TNA,8598.98,8000.00,8600.00") == true
+
+    saturdays = files_in("day")
+    friday.type_text("Enext\r{delete}eq")
+    expect friday.wait_for_exit(1s) == 0
+    expect files_in("day") == saturdays
+    expect read_file("friday/links.csv")?.contains("95102") == false
+    expect read_file("friday/workings.csv") is not none
+    expect read_file("friday/stabling.csv") is not none
+  })
+}
