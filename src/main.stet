@@ -95,6 +95,10 @@ fn run_on_screen(edit state: State, folder: Path) -> ui.Ending {
 fn report(message: Str) -> u8 { io.report(1, "links: {system.unquoted_line(message)}") }
 
 pub fn main() -> u8 {
+  // A name may come to mean another folder. So one is opened, and nothing is written by path.
+  claim io.Folder.open_to_edit.calls.size <= 1
+  claim never uses files except [files.read, io.Folder.open_to_edit, io.Folder.lock, io.Folder.save]
+
   options = cli.read<Options>("links") catch e { return cli.report(e) }
   folder = options.folder.path()
   _lock = storage.lock(folder) catch e { return report("{e}") }

@@ -564,3 +564,49 @@ test "Friday's table leaves Saturday's folder alone, though that has taken its n
     expect read_file("friday/stabling.csv") is not none
   })
 }
+
+// How another folder comes to have the name that the day was opened by.
+type Usurper = after_rename | by_link | after_removal
+
+test "whichever way another folder takes the day's name, nothing is written in it" with scenarios {
+  usurper = each(Usurper.all)
+  scenarios.run(main.main, autostart: false, () => {
+    host = scenarios.main_host()
+    write_run_day()
+    write_file("day/links.csv", Edit.noted.contents)  // The first save will keep a copy of this.
+    copy_folder("day", "other")
+    write_file("other/links.csv", Edit.garbled.contents)
+    others = files_in("other")
+    if usurper is :by_link {
+      host.run_function(() => {
+        io.rename("day", "opened")
+        file_details.make_symlink("opened", "day")
+      })
+    }
+
+    app = open("0 uncovered")
+    host.run_function(() => {
+      if usurper is :after_rename { io.rename("day", "opened") } else { io.remove_tree("day") }
+      if usurper is :by_link {
+        file_details.make_symlink("other", "day")
+      } else {
+        io.rename("other", "day")
+      }
+    })
+
+    is_gone = usurper is :after_removal
+    press(app, delete, if is_gone { "NOT SAVED" } else { "is kept as" })
+    press(app, "e", if is_gone { "The export failed" } else { "Wrote workings.csv and" })
+    press(app, "Esat\r", if is_gone { "sat.csv wasn't written" } else { "Wrote sat.csv" })
+    app.type_text("q")
+    expect app.wait_for_exit(1s) == Int(is_gone)
+    expect files_in(if usurper is :by_link { "other" } else { "day" }) == others
+    if is_gone {
+      expect app.stdout().contains("train,trip")
+    } else {
+      expect read_file("opened/links.csv") == "train,trip\n"
+      expect read_file("opened/links-replaced-1.csv") == Edit.noted.contents
+      expect ["workings", "stabling", "sat"].all(name => read_file("opened/{name}.csv") is not none)
+    }
+  })
+}
