@@ -38,6 +38,7 @@ The owner has settled these:
     past its limit.
 14. The list of tomorrow's trains has every train once, at the station where the Night page has it.
 15. In that list, a train's distance goes back to 0 only if its inspection is booked.
+16. The program never writes in any folder but the one that it opened.
 
 ## Other rules that a user would notice
 - A row is always in order of departure, so a trip goes to its place in time, wherever the cursor is.
@@ -85,6 +86,9 @@ The owner has settled these:
   taken up. A copy is kept of any links.csv that isn't byte for byte what the program would write,
   even if only its order or line endings differ. The warning stays up, and is repeated at the end.
 - Only one copy of the program can have a folder open.
+- If the folder is renamed, or a symbolic link to it is repointed, saves and exports still go to it.
+  If it's deleted, they fail. A symbolic link inside it can only be followed while the folder has
+  the name that it was opened by, so after that, a day that's read through one can't be exported.
 - A symbolic link that leads out of the folder isn't read, and a links.csv that's a symbolic link
   can't be saved. Each gives "access is denied".
 - A failed save is tried again every two seconds. If it still fails at the end, the links are

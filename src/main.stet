@@ -8,6 +8,7 @@ import system
 import terminal
 import extra/term_ui as ui
 import ./app { App }
+import ./day_folder { DayFolder }
 import ./links_file
 import ./review { Review }
 import ./storage { HalfExported, Saver }
@@ -28,7 +29,7 @@ type State { screen: Screen, saver: Saver, changes_tried: Size = 0 }
 
 fn State.has_new_changes(self) -> Bool { @screen.app.changes != @changes_tried }
 
-fn State.save(edit self, folder: Path) {
+fn State.save(edit self, folder: DayFolder) {
   @changes_tried = @screen.app.changes
   @screen.save_error = none
   @saver.save(folder, @screen.app.review.plan) catch e { @screen.save_error = "{e}" }
@@ -37,7 +38,7 @@ fn State.save(edit self, folder: Path) {
   }
 }
 
-fn State.export(edit self, folder: Path) {
+fn State.export(edit self, folder: DayFolder) {
   edit app = @screen.app
   storage.save_exports(folder, app.review.plan) catch e {
     app.notice = match e {
@@ -51,7 +52,7 @@ fn State.export(edit self, folder: Path) {
   app.notice = export_notice("workings.csv and stabling.csv", app.review.value)
 }
 
-fn State.export_trains(edit self, folder: Path, name: Str) {
+fn State.export_trains(edit self, folder: DayFolder, name: Str) {
   review = @screen.app.review
   storage.save_tomorrows_trains(folder, name, review.plan) catch e {
     reason = if e is io.Error(error) { "{error.reason}" } else { "{e}" }
@@ -69,7 +70,7 @@ fn export_notice(files: Str, review: Review) -> Text {
 }
 
 // A change is saved in the pass that makes it, so no frame shows it before it's on the disk.
-fn State.show(edit self, folder: Path) {
+fn State.show(edit self, folder: DayFolder) {
   view.show(edit @screen)
   is_retry_due = @screen.save_error is not none and ui.every("retry", save_retry_interval)
   if @has_new_changes() or is_retry_due { @save(folder) }
@@ -78,7 +79,7 @@ fn State.show(edit self, folder: Path) {
 }
 
 // Takes over the terminal, runs the view until it ends, and then puts the terminal back.
-fn run_on_screen(edit state: State, folder: Path) -> ui.Ending {
+fn run_on_screen(edit state: State, folder: DayFolder) -> ui.Ending {
   // With the mouse off, the terminal can select text as usual.
   options = ui.Options { uses_mouse: false, uses_alt: false }
   (ending, received) = terminal.full_screen(time_to_stop, screen => with ScreenIo = screen.io() {
@@ -100,8 +101,7 @@ pub fn main() -> u8 {
   claim never uses files except [files.read, io.Folder.open_to_edit, io.Folder.lock, io.Folder.save]
 
   options = cli.read<Options>("links") catch e { return cli.report(e) }
-  folder = options.folder.path()
-  _lock = storage.lock(folder) catch e { return report("{e}") }
+  folder = DayFolder.open(options.folder.path()) catch e { return report("{e}") }
   plan = storage.load(folder) catch e { return report("{e}") }
   var state = State { saver: Saver.new(plan), screen: Screen { app: App.new(plan) } }
   exit_code: u8 = match run_on_screen(edit state, folder) {

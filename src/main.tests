@@ -133,7 +133,7 @@ test "whatever stops an export, the notice says which files are new" (free_bytes
   plan = small_day.plan("101")
   var state = State { saver: Saver.new(plan), screen: Screen { app: App.new(plan) } }
   old_stabling = copy Fs.files.get("day/stabling.csv")
-  state.export("day")
+  state.export(DayFolder.open("day"))
 
   notice = state.screen.app.notice
   has_workings = Fs.files.get("day/workings.csv") == export.workings(plan).bytes

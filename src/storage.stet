@@ -1,25 +1,13 @@
-// The day's folder. This is the only module that touches files.
-import file_details
-import io
+// What's loaded from the day's folder, and what's saved and exported there.
 import system
+import ./day_folder { DayFolder }
 import ./export
 import ./links_file
 import ./plan { Plan }
 import ./sheet
 import ./timetable_files { Files }
 
-pub data InUse {}
-
-pub InUse is Shown {
-  fn text(self) -> Text { "another copy of this program has that folder open" }
-}
-
-// Two copies would each save over the other's work, so only one may have the folder.
-pub fn lock(folder: Path) -> io.Lock {
-  io.lock("{folder}/", 0s) catch io.Error { reason: :busy, .. } { fail InUse {} }
-}
-
-pub fn load(folder: Path) -> Plan {
+pub fn load(folder: DayFolder) -> Plan {
   day = timetable_files.parse(Files {
     stations: read_sheet(folder, "stations.csv"),
     trains: read_sheet(folder, "trains.csv"),
@@ -32,10 +20,10 @@ pub fn load(folder: Path) -> Plan {
   links_file.parse(day, links)
 }
 
-fn read_sheet(folder: Path, name: Str) -> Text { sheet.decode(name, io.read("{folder}/{name}")) }
+fn read_sheet(folder: DayFolder, name: Str) -> Text { sheet.decode(name, folder.read(name)) }
 
-fn read_optional_sheet(folder: Path, name: Str) -> Text? {
-  sheet.decode(name, try read_if_there("{folder}/{name}"))
+fn read_optional_sheet(folder: DayFolder, name: Str) -> Text? {
+  sheet.decode(name, try folder.read_if_there(name))
 }
 
 // Saves plans in links.csv, and loses nothing that someone else has put there.
@@ -46,30 +34,31 @@ pub type Saver {
 
 pub fn Saver.new(loaded: Plan) -> Saver { Saver { own_text: links_file.text(loaded) } }
 
-pub fn Saver.save(edit self, folder: Path, plan: Plan) {
-  path: Path = "{folder}/{links_file.name}"
+pub fn Saver.save(edit self, folder: DayFolder, plan: Plan) {
   text = links_file.text(plan)
 
   // A save that failed late may have left the new text there already.
-  if read_if_there(path) is some(found) and found != @own_text.bytes and found != text.bytes {
+  if folder.read_if_there(links_file.name) is some(found)
+      and found != @own_text.bytes
+      and found != text.bytes {
     @last_copy = keep_copy(folder, found)
   }
 
-  io.save(path, text)
+  folder.save(links_file.name, text)
   @own_text = text
 }
 
 const copy_prefix = "links-replaced-"
 
 // Returns the copy's name. Keeping the same contents again, as a retry does, makes no second copy.
-fn keep_copy(folder: Path, contents: [u8]) -> Text {
+fn keep_copy(folder: DayFolder, contents: [u8]) -> Text {
   var number = 1
   loop {
     name = "{copy_prefix}{number}.csv"
-    if read_if_there("{folder}/{name}") is some(other) and other != contents {
+    if folder.read_if_there(name) is some(other) and other != contents {
       number += 1
     } else {
-      io.save("{folder}/{name}", contents)
+      folder.save(name, contents)
       return name
     }
   }
@@ -78,10 +67,6 @@ fn keep_copy(folder: Path, contents: [u8]) -> Text {
 fn is_name_of_copy(name: Str) -> Bool {
   number = name.strip_prefix(copy_prefix)?.strip_suffix(".csv") else return false
   number.parse_digits(10) is not none
-}
-
-fn read_if_there(path: Path) -> List<u8>? {
-  io.read(path) catch io.Error { reason: :missing, .. } { return none }
 }
 
 const inputs: List<Text> = [
@@ -115,13 +100,10 @@ pub UnsafeLink is Shown {
 // workings.csv was written, and this is why stabling.csv wasn't.
 pub data HalfExported { reason: system.FsError }
 
-pub fn save_exports(folder: Path, plan: Plan) {
+pub fn save_exports(folder: DayFolder, plan: Plan) {
   refuse_unsafe_links(folder, [workings_name, stabling_name])
-
-  // A Folder follows no link, not even one that's been made since that check.
-  opened = io.Folder.open_to_edit(folder)
-  opened.save(workings_name, export.workings(plan))
-  opened.save(stabling_name, export.stabling(plan)) catch e {
+  folder.save(workings_name, export.workings(plan))
+  folder.save(stabling_name, export.stabling(plan)) catch e {
     fail HalfExported { reason: e.reason }
   }
 }
@@ -138,38 +120,29 @@ pub Protected is Shown {
   }
 }
 
-pub fn save_tomorrows_trains(folder: Path, name: Str, plan: Plan) {
+pub fn save_tomorrows_trains(folder: DayFolder, name: Str, plan: Plan) {
   refuse_protected(folder, name)
   refuse_unsafe_links(folder, [name])
-  io.Folder.open_to_edit(folder).save(name, export.tomorrows_trains(plan))
+  folder.save(name, export.tomorrows_trains(plan))
 }
 
-fn refuse_protected(folder: Path, name: Str) {
+fn refuse_protected(folder: DayFolder, name: Str) {
   lower_name = name.lower_ascii()  // Some disks ignore the case of a name.
   if inputs.has(lower_name) { fail Protected.input }
-  if is_name_of_copy(lower_name) and io.exists("{folder}/{name}") { fail Protected.kept_copy }
+  if is_name_of_copy(lower_name) and folder.has(name) { fail Protected.kept_copy }
 }
 
-fn refuse_unsafe_links(folder: Path, exports: [Str]) {
+fn refuse_unsafe_links(folder: DayFolder, exports: [Str]) {
   for name in exports {
-    if file_details.metadata("{folder}/{name}", follow: false)?.kind == :link {
-      fail UnsafeLink.is_export(name)
-    }
+    if folder.is_link(name) { fail UnsafeLink.is_export(name) }
   }
 
   for name in inputs {
-    target = final_name(folder, name) catch e { fail UnsafeLink.cannot_follow(name, e.reason) }
+    target = folder.final_name(name) catch e { fail UnsafeLink.cannot_follow(name, e.reason) }
 
     // Some disks ignore the case of a name.
     if exports.any(exported => exported.equals_no_case_ascii(target)) {
       fail UnsafeLink.leads_to_export(name, target)
     }
-  }
-}
-
-// Where a name in the folder leads after any symbolic links, even if there's no file there yet.
-fn final_name(folder: Path, name: Str) -> Text {
-  file_details.resolve_inside_text(folder, name, :follow) catch io.Error { reason: :missing, .. } {
-    final_name(folder, file_details.link_target("{folder}/{name}").utf8_lossy())
   }
 }

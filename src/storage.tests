@@ -338,7 +338,7 @@ test "whatever the folder's links, an export changes nothing but its own two fil
   before = Name.all.map(name => text_at(name))
   plan = small_day.plan(all_covered)
   var is_refused = false
-  save_exports("day", plan) catch _ { is_refused = true }
+  save_exports(DayFolder.open("day"), plan) catch _ { is_refused = true }
 
   inputs = Name.all.filter(name => not exported.has(name) and name != :other)
   for name in if is_refused { copy Name.all[..] } else { copy inputs } {
@@ -359,10 +359,10 @@ test "whatever the folder's links, an export changes nothing but its own two fil
 test "an export that fails halfway says which file it wrote" with scenarios {
   scenarios.run(main.main, autostart: false, () => {
     write_sample()
+    plan = scenarios.main_host().run_function(() => load(DayFolder.open("day")))
     scenarios.main_host().run_function(() => io.make_folders("day/stabling.csv"))
     press(open("2 uncovered"), "e", "Wrote workings.csv, but not stabling.csv: it's a folder")
-    expect read_file("day/workings.csv")
-      == export.workings(scenarios.main_host().run_function(() => load("day")))
+    expect read_file("day/workings.csv") == export.workings(plan)
   })
 }
 
@@ -375,7 +375,7 @@ test "whatever the name and the folder's links, tomorrow's trains change none of
   before = Name.all.map(name => text_at(name))
   (chosen, plan) = (each(Name.all), small_day.plan(all_covered))
   var is_refused = false
-  save_tomorrows_trains("day", chosen.file, plan) catch _ { is_refused = true }
+  save_tomorrows_trains(DayFolder.open("day"), chosen.file, plan) catch _ { is_refused = true }
 
   inputs = Name.all.filter(name => not exported.has(name) and name != :other)
   expect inputs.all(name => text_at(name) == before[Int(name)])
@@ -394,9 +394,9 @@ test "tomorrow's trains don't replace the day's files under another case of thei
   run_as_written()
   io.make_folders("day")
   make_link("trips.csv", "Sat.csv")
-  plan = small_day.plan("")
-  expect save_tomorrows_trains("day", each("Trains.csv", "LINKS.csv"), plan) fails :input
-  expect save_tomorrows_trains("day", each("Sat.csv", "sAT.csv"), plan) fails :leads_to_export(
+  (folder, plan) = (DayFolder.open("day"), small_day.plan(""))
+  expect save_tomorrows_trains(folder, each("Trains.csv", "LINKS.csv"), plan) fails :input
+  expect save_tomorrows_trains(folder, each("Sat.csv", "sAT.csv"), plan) fails :leads_to_export(
     "trips.csv",
     "Sat.csv",
   )
@@ -408,12 +408,12 @@ test "tomorrow's trains don't replace a kept copy of links.csv, nor does a copy 
   run_as_written()
   io.make_folders("day")
   io.save("day/links.csv", "someone's work")
-  plan = small_day.plan("")
-  save_tomorrows_trains("day", "links-replaced-1.csv", plan)
+  (folder, plan) = (DayFolder.open("day"), small_day.plan(""))
+  save_tomorrows_trains(folder, "links-replaced-1.csv", plan)
   var saver = Saver.new(plan)
-  saver.save("day", plan)
+  saver.save(folder, plan)
 
-  expect save_tomorrows_trains("day", "links-replaced-2.csv", plan) fails :kept_copy
+  expect save_tomorrows_trains(folder, "links-replaced-2.csv", plan) fails :kept_copy
   expect io.read_text("day/links-replaced-2.csv") == "someone's work"
   expect io.read_text("day/links-replaced-1.csv") == export.tomorrows_trains(plan)
 }
@@ -424,7 +424,7 @@ test "tomorrow's trains replace a file whose name is only like one of the day's"
   name = each("trains-2.csv", "trains..csv", "trains.csv.csv", "links-replaced-b.csv")
   io.make_folders("day")
   io.save("day/{name}", "old")
-  save_tomorrows_trains("day", name, small_day.plan(""))
+  save_tomorrows_trains(DayFolder.open("day"), name, small_day.plan(""))
   expect io.read_text("day/{name}") == export.tomorrows_trains(small_day.plan(""))
 }
 

@@ -15,7 +15,7 @@ DOWN, RIGHT, END, DELETE = "\x1b[B", "\x1b[C", "\x1b[F", "\x1b[3~"
 SAMPLE = pathlib.Path(__file__).resolve().parent.parent / "sample"
 
 
-def run(folder, keys):
+def run(folder, keys, once_open=lambda: None, exit_code=0):
     keyboard, terminal = pty.openpty()
     fcntl.ioctl(terminal, termios.TIOCSWINSZ, struct.pack("4H", 24, 80, 0, 0))
     program = subprocess.Popen([os.environ["PROGRAM"], folder], stdin=terminal, stdout=terminal)
@@ -34,10 +34,11 @@ def run(folder, keys):
             output = read()
             assert output, "the program ended before it drew anything"
             screen += output
+        once_open()
         os.write(keyboard, (keys + "q").encode())
         while read():
             pass
-        assert program.wait() == 0
+        assert program.wait() == exit_code
     finally:
         program.kill()
 
@@ -111,6 +112,38 @@ def check_protected_names():
     run(folder, "".join(f"E{name}\r" for name in before))
     after = contents(folder)
     assert after.pop("hard.csv") != before.pop("hard.csv") and after == before
+
+
+def check_taken_name():
+    """On a real disk, nothing is written in a folder that takes the name of the one that's open."""
+    today, friday, saturday = map(pathlib.Path, ["today", "old-day", "new-day"])
+
+    def rename():
+        today.rename(friday)
+        saturday.rename(today)
+
+    def repoint():
+        today.unlink()
+        today.symlink_to(saturday)
+
+    def remove():
+        shutil.rmtree(today)
+        saturday.rename(today)
+
+    for take_name in [rename, repoint, remove]:
+        shutil.copytree(SAMPLE, saturday)
+        if take_name is repoint:
+            today.symlink_to(friday)
+        shutil.copytree(SAMPLE, today.resolve())
+
+        run(today, "Enext\r" + DELETE + "e", take_name, exit_code=int(take_name is remove))
+        assert contents(today) == contents(SAMPLE), take_name
+        if take_name is not remove:
+            assert set(contents(friday)) - set(contents(SAMPLE)) == {"next.csv", "workings.csv", "stabling.csv"}
+            assert "95102" not in (friday / "links.csv").read_text()
+            shutil.rmtree(friday)
+        shutil.rmtree(today.resolve())
+        today.unlink(missing_ok=True)
 
 
 def write_large_day(folder, trains):
@@ -214,6 +247,7 @@ if __name__ == "__main__":
     check_sample_run()
     check_links()
     check_protected_names()
+    check_taken_name()
     check_large_day()
     check_large_fleet_run()
     check_next_day()
