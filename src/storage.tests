@@ -610,3 +610,18 @@ test "whichever way another folder takes the day's name, nothing is written in i
     }
   })
 }
+
+const saved_again = "links.csv was saved again"
+
+test "quitting saves a run again, if the earlier links.csv was put back" with scenarios {
+  scenarios.run(main.main, autostart: false, () => {
+    (app, earlier) = (open_day_with_spare(), "train,trip\nR1,101\n")
+    press(app, "{right}r\r", "R1 runs empty")
+    write_file("day/links.csv", earlier)
+    app.type_text("q")
+    expect app.wait_for_exit(1s) == 0
+    expect read_file("day/links.csv") == links_with_run
+    expect read_file("day/links-replaced-1.csv") == earlier
+    expect screen(app).contains(saved_again) and screen(app).contains("links-replaced-1.csv")
+  })
+}
