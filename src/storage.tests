@@ -625,3 +625,69 @@ test "quitting saves a run again, if the earlier links.csv was put back" with sc
     expect screen(app).contains(saved_again) and screen(app).contains("links-replaced-1.csv")
   })
 }
+
+type Work = nothing | removal | removal_undone
+type Meddling = left_alone | rewritten | replaced(Edit) | deleted | made_a_folder
+type Stop = q | ctrl_c | sigterm
+
+fn meddle_with_links(meddling: Meddling) {
+  scenarios.main_host().run_function(() => match meddling {
+    :left_alone => {}
+    :rewritten => io.save("day/links.csv", io.read("day/links.csv"))
+    :replaced(made) => io.save("day/links.csv", made.contents)
+    :deleted => io.remove("day/links.csv")
+    :made_a_folder => {
+      io.remove("day/links.csv")
+      io.make_folders("day/links.csv")
+    }
+  })
+}
+
+fn stop_by(app: HostProcess, stop: Stop) -> Int {
+  match stop {
+    :q => app.type_text("q")
+    :ctrl_c => app.type_text("\x03")
+    :sigterm => app.signal(:term)
+  }
+
+  app.wait_for_exit(1s) else panic("the program has stopped")
+}
+
+fn disk_changes() -> Int {
+  var changes = 0
+  scenarios.main_host().edit_disk(disk => { changes = disk.changes_tried })
+  changes
+}
+
+test "however it ends, a changed plan is in links.csv or is printed with the reason" (
+  work: Work,
+  meddling: Meddling,
+  stop: Stop,
+  is_disk_full: Bool,
+) with scenarios {
+  scenarios.run(main.main, autostart: false, () => {
+    app = open_day_with_spare()
+    if work is not :nothing { press(app, delete, "1 uncovered") }
+    if work is :removal_undone { press(app, "z", "0 uncovered") }
+    shown = if work is :removal { "train,trip\n" } else { "train,trip\nR1,101\n" }
+    meddle_with_links(meddling)
+    if is_disk_full { set_disk_fault(:full) }
+
+    changes_before = disk_changes()
+    exit_code = stop_by(app, stop)
+    printed = app.terminal_output().replace("\r", "")
+    if work is :nothing or meddling is :left_alone | :rewritten {
+      expect disk_changes() == changes_before and not printed.contains("links")
+    } else if is_disk_full or meddling is :made_a_folder {
+      expect printed.contains("{shown}links: can't save links.csv, so it's printed above: ")
+      expect not printed.contains(saved_again) and exit_code != 0
+    } else {
+      expect read_file("day/links.csv") == shown and printed.contains(saved_again)
+      expect printed.contains("links-replaced-1.csv") == (meddling is :replaced(_))
+      expect new_names().size == Int(meddling is :replaced(_))
+      expect (exit_code == 0) == (stop is :q)
+    }
+
+    if meddling is :replaced(made) { expect copies_of(made.contents) == 1 }
+  })
+}
