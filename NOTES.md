@@ -39,6 +39,7 @@ The owner has settled these:
 14. The list of tomorrow's trains has every train once, at the station where the Night page has it.
 15. In that list, a train's distance goes back to 0 only if its inspection is booked.
 16. The program never writes in any folder but the one that it opened.
+17. When it ends after a change, the plan is in links.csv, or it's printed with the reason.
 
 ## Other rules that a user would notice
 - A row is always in order of departure, so a trip goes to its place in time, wherever the cursor is.
@@ -93,6 +94,9 @@ The owner has settled these:
   can't be saved. Each gives "access is denied".
 - A failed save is tried again every two seconds. If it still fails at the end, the links are
   printed, and the exit code is 1.
+- For saving again at the end, a change that was undone still counts as one, and a links.csv that
+  can't be read counts as changed. It isn't replaced, since no copy can be kept, so the links are
+  printed.
 - `e` replaces its last export, and isn't refused for faults or uncovered trips. If
   workings.csv can't be written, stabling.csv is left alone. If only stabling.csv can't, the notice
   says "Wrote workings.csv, but not stabling.csv:" and the reason.

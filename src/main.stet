@@ -38,6 +38,15 @@ fn State.save(edit self, folder: DayFolder) {
   }
 }
 
+// Someone may have replaced links.csv since the last change. If there was no change, theirs stays.
+fn State.save_at_end(edit self, folder: DayFolder) {
+  is_displaced = @screen.app.changes > 0 and not @saver.is_in_place(folder)
+  if is_displaced or @screen.save_error is not none { @save(folder) }
+  if is_displaced and @screen.save_error is none {
+    Log.line("links: {links_file.name} was saved again, since it was missing or had changed.")
+  }
+}
+
 fn State.export(edit self, folder: DayFolder) {
   edit app = @screen.app
   storage.save_exports(folder, app.review.plan) catch e {
@@ -111,7 +120,7 @@ pub fn main() -> u8 {
     report("can't use the terminal: {e}")
   }
 
-  if state.screen.save_error is not none { state.save(folder) }
+  state.save_at_end(folder)
   if state.screen.save_warning is some(warning) {
     Log.line("links: {system.unquoted_line(warning)}")
   }

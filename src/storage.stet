@@ -34,6 +34,12 @@ pub type Saver {
 
 pub fn Saver.new(loaded: Plan) -> Saver { Saver { own_text: links_file.text(loaded) } }
 
+// Whether links.csv can be read, and is still what was last saved.
+pub fn Saver.is_in_place(self, folder: DayFolder) -> Bool {
+  found = folder.read(links_file.name) catch _ { return false }
+  found == @own_text.bytes
+}
+
 pub fn Saver.save(edit self, folder: DayFolder, plan: Plan) {
   text = links_file.text(plan)
 

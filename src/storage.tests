@@ -627,14 +627,14 @@ test "quitting saves a run again, if the earlier links.csv was put back" with sc
 }
 
 type Work = nothing | removal | removal_undone
-type Meddling = left_alone | rewritten | replaced(Edit) | deleted | made_a_folder
+type Meddling = left_alone | rewritten | replaced | deleted | made_a_folder
 type Stop = q | ctrl_c | sigterm
 
 fn meddle_with_links(meddling: Meddling) {
   scenarios.main_host().run_function(() => match meddling {
     :left_alone => {}
     :rewritten => io.save("day/links.csv", io.read("day/links.csv"))
-    :replaced(made) => io.save("day/links.csv", made.contents)
+    :replaced => io.save("day/links.csv", Edit.noted.contents)
     :deleted => io.remove("day/links.csv")
     :made_a_folder => {
       io.remove("day/links.csv")
@@ -659,19 +659,17 @@ fn disk_changes() -> Int {
   changes
 }
 
-test "however it ends, a changed plan is in links.csv or is printed with the reason" (
-  work: Work,
-  meddling: Meddling,
-  stop: Stop,
-  is_disk_full: Bool,
-) with scenarios {
+test "however it ends, a changed plan is in links.csv or is printed with the reason"
+    with scenarios {
+  (work, meddling) = (each(Work.all), each(Meddling.all))
+  (stop, is_disk_full) = (each(Stop.all), each(false, true))
   scenarios.run(main.main, autostart: false, () => {
     app = open_day_with_spare()
     if work is not :nothing { press(app, delete, "1 uncovered") }
     if work is :removal_undone { press(app, "z", "0 uncovered") }
     shown = if work is :removal { "train,trip\n" } else { "train,trip\nR1,101\n" }
     meddle_with_links(meddling)
-    if is_disk_full { set_disk_fault(:full) }
+    if is_disk_full { set_disk_fault(:full, optional: true) }  // Some endings write nothing.
 
     changes_before = disk_changes()
     exit_code = stop_by(app, stop)
@@ -683,11 +681,11 @@ test "however it ends, a changed plan is in links.csv or is printed with the rea
       expect not printed.contains(saved_again) and exit_code != 0
     } else {
       expect read_file("day/links.csv") == shown and printed.contains(saved_again)
-      expect printed.contains("links-replaced-1.csv") == (meddling is :replaced(_))
-      expect new_names().size == Int(meddling is :replaced(_))
+      expect printed.contains("links-replaced-1.csv") == (meddling is :replaced)
+      expect new_names().size == Int(meddling is :replaced)
       expect (exit_code == 0) == (stop is :q)
     }
 
-    if meddling is :replaced(made) { expect copies_of(made.contents) == 1 }
+    if meddling is :replaced { expect copies_of(Edit.noted.contents) == 1 }
   })
 }
