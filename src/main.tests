@@ -150,3 +150,37 @@ test "whatever stops an export, the notice says which files are new" (free_bytes
     expect Fs.files.get("day/stabling.csv") == old_stabling
   }
 }
+
+const sample = embed "../sample/"
+
+// Adds a last column to the file, with these notes on the lines that start so.
+fn add_notes(name: Str, notes: [(Str, Str)]) {
+  lines = Fs.files["day/{name}"].utf8_lossy().lines().map(line => copy line)
+  var text = "{lines[0]},note\n"
+  for line in lines[1..] {
+    text.add("{line},{notes.first_where(note => line.starts_with(note.0))?.1 else ""}\n")
+  }
+
+  Fs.files["day/{name}"] = text.into_bytes()
+}
+
+test "ditto marks that would hide a trip or a departure stop the start" {
+  run_as_written()
+  (name, first, last, line) =
+    each(("trips.csv", "101", "102", 2), ("tomorrow.csv", "97001", "95106", 9))
+  if name == "tomorrow.csv" {
+    for (file, contents) in sample { Fs.files["day/{file}"] = copy contents }
+  }
+
+  add_notes(name, [(first, `"`), (last, `"`)])
+  Stdin.after(1s, "q")
+  expect main() == 1
+  expect Log.lines[0].starts_with("links: {name}, line {line}: a cell runs over several lines")
+}
+
+test "a note on one line may have commas and quotes" {
+  run_as_written()
+  add_notes("trips.csv", [("101", `"slow, via ""B"" line"`)])
+  Stdin.after(1s, "q")
+  expect main() == 0 and Stdout.out.contains("6 uncovered")
+}
