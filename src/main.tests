@@ -184,3 +184,14 @@ test "a note on one line may have commas and quotes" {
   Stdin.after(1s, "q")
   expect main() == 0 and Stdout.out.contains("6 uncovered")
 }
+
+test "a note with a line break stops the start, in any of the six files" {
+  run_as_written()
+  Fs.files["day/links.csv"] = copy "train,trip\nR1,101\n".bytes
+  Fs.files["day/routes.csv"] = copy "from,to,minutes,km\nTNA,KYN,30,20\n".bytes
+  name = each("stations.csv", "trains.csv", "trips.csv", "tomorrow.csv", "routes.csv", "links.csv")
+  add_notes(name, [("", "\"a long\nnote\"")])
+  Stdin.after(1s, "q")
+  expect main() == 1
+  expect Log.lines[0].starts_with("links: {name}, line 2: a cell runs over several lines")
+}
