@@ -40,6 +40,7 @@ The owner has settled these:
 15. In that list, a train's distance goes back to 0 only if its inspection is booked.
 16. The program never writes in any folder but the one that it opened.
 17. When it ends after a change, the plan is in links.csv, or it's printed with the reason.
+18. No line of a file is ever hidden inside another line's cell.
 
 ## Other rules that a user would notice
 - A row is always in order of departure, so a trip goes to its place in time, wherever the cursor is.

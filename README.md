@@ -41,7 +41,8 @@ A run leaves as early as it can. To hold it back, type a time such as `22:30` in
 
 ## The day's folder
 You supply four UTF-8 CSV files, and a fifth if trains may run empty. Columns may be in any order,
-and others are ignored.
+and others are ignored. No cell may have a line break, even in an ignored column or in links.csv,
+and the program won't start if one has. A ditto mark (`"`) begins such a cell, so don't use one.
 
 | File | Columns |
 |-|-|

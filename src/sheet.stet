@@ -51,11 +51,23 @@ pub fn read_rows(file: Str, text: Str, columns: [Str]) -> List<Row> {
 
 type Line { number: Size, cells: List<Text> }
 
+// CSV allows this, but two ditto marks look just the same, and would hide the lines between them.
+const spans_lines = "a cell runs over several lines (look for a ditto mark or a line break)"
+
 fn read_lines(file: Str, text: Str) -> List<Line> {
   var reader = csv.reader(text, ','), lines = List<Line>()
   while reader.next() catch e {
+    last_line = if e.kind is :unclosed_quote { text.lines().size } else { e.line }
+    if last_line > reader.line {
+      fail BadFile { file, line: reader.line, reason: spans_lines }
+    }
+
     fail BadFile { file, line: e.line, reason: "{e.kind.message()}" }
   } {
+    if reader.row.any(cell => cell.has('\n') or cell.has('\r')) {
+      fail BadFile { file, line: reader.line, reason: spans_lines }
+    }
+
     cells = reader.row.map(cell => copy cell.trim())
     if cells.any(cell => not cell.is_empty()) { lines.push(Line { number: reader.line, cells }) }
   }
