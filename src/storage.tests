@@ -689,3 +689,23 @@ test "however it ends, a changed plan is in links.csv or is printed with the rea
     if meddling is :replaced { expect copies_of(Edit.noted.contents) == 1 }
   })
 }
+
+fn has_changed(name: Str) -> Text { "{name} has changed. Restart to use it." }
+
+test "an export warns of a distance that was mended while the table was open" with scenarios {
+  scenarios.run(main.main, autostart: false, () => {
+    app = open_day_with_spare(799)
+    write_file("day/trains.csv", run_day.files_with_spare().trains)
+    press(app, "Esat\r", wrote_sat)
+    expect read_file("day/sat.csv") == trains_with("R1,12,TNA,849.00,8000.00,8600.00")
+    expect screen(app).contains(has_changed("trains.csv"))
+    press(app, "e", "Wrote workings.csv and stabling.csv, with 0 uncovered trips and 0 faults.")
+    expect screen(app).contains(has_changed("trains.csv"))
+    expect stop_by(app, :q) == 0
+
+    restarted = open("0 uncovered")
+    press(restarted, "Esat\r", wrote_sat)
+    expect read_file("day/sat.csv") == trains_with("R1,12,TNA,8040.00,8000.00,8600.00")
+    expect not screen(restarted).contains("has changed")
+  })
+}
