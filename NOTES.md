@@ -101,6 +101,8 @@ The owner has settled these:
 - `e` replaces its last export, and isn't refused for faults or uncovered trips. If
   workings.csv can't be written, stabling.csv is left alone. If only stabling.csv can't, the notice
   says "Wrote workings.csv, but not stabling.csv:" and the reason.
+- The warning that a timetable file has changed is on the line below an export's notice, and lasts
+  until the next key. It's given whenever a file was written, even if only workings.csv was.
 - An export writes nothing if any of its files is a symbolic link, even a dangling one. Nor does
   it if a timetable file or links.csv is a link that leads to one of them, or can't be followed. The
   notice names the link.

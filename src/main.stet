@@ -10,8 +10,10 @@ import extra/term_ui as ui
 import ./app { App }
 import ./day_folder { DayFolder }
 import ./links_file
+import ./plan { Plan }
 import ./review { Review }
 import ./storage { HalfExported, Saver }
+import ./timetable_files { Files }
 import ./view { Screen }
 
 // Chains timetabled trips onto trains. FOLDER holds stations.csv, trains.csv, trips.csv and
@@ -25,7 +27,11 @@ const time_to_stop = 5s
 const save_retry_interval = 2s
 
 // `changes_tried` is the app's count of changes at the last attempt to save.
-type State { screen: Screen, saver: Saver, changes_tried: Size = 0 }
+type State { screen: Screen, saver: Saver, loaded: Frozen<Files>, changes_tried: Size = 0 }
+
+fn State.new(take files: Files, take plan: Plan) -> State {
+  State { saver: Saver.new(plan), screen: Screen { app: App.new(plan) }, loaded: Frozen.of(files) }
+}
 
 fn State.has_new_changes(self) -> Bool { @screen.app.changes != @changes_tried }
 
@@ -48,28 +54,37 @@ fn State.save_at_end(edit self, folder: DayFolder) {
 }
 
 fn State.export(edit self, folder: DayFolder) {
-  edit app = @screen.app
-  storage.save_exports(folder, app.review.plan) catch e {
-    app.notice = match e {
-      HalfExported(half) => "Wrote workings.csv, but not stabling.csv: {half.reason}"
-      else => "The export failed: {e}"
+  review = @screen.app.review
+  storage.save_exports(folder, review.plan) catch e {
+    match e {
+      HalfExported(half) =>
+        @report_export(folder, "Wrote workings.csv, but not stabling.csv: {half.reason}")
+      else => @screen.export_notice = "The export failed: {e}"
     }
 
     return
   }
 
-  app.notice = export_notice("workings.csv and stabling.csv", app.review.value)
+  @report_export(folder, export_notice("workings.csv and stabling.csv", review.value))
 }
 
 fn State.export_trains(edit self, folder: DayFolder, name: Str) {
   review = @screen.app.review
   storage.save_tomorrows_trains(folder, name, review.plan) catch e {
     reason = if e is io.Error(error) { "{error.reason}" } else { "{e}" }
-    @screen.trains_notice = "{name} wasn't written: {reason}"
+    @screen.export_notice = "{name} wasn't written: {reason}"
     return
   }
 
-  @screen.trains_notice = export_notice(name, review.value)
+  @report_export(folder, export_notice(name, review.value))
+}
+
+// What was written comes from the timetable as it was loaded, so this warns if that's out of date.
+fn State.report_export(edit self, folder: DayFolder, notice: Str) {
+  @screen.export_notice = match storage.first_changed(folder, @loaded.value) {
+    none => copy notice
+    some(name) => "{notice}\n{name} has changed. Restart to use it."
+  }
 }
 
 fn export_notice(files: Str, review: Review) -> Text {
@@ -111,8 +126,9 @@ pub fn main() -> u8 {
 
   options = cli.read<Options>("links") catch e { return cli.report(e) }
   folder = DayFolder.open(options.folder.path()) catch e { return report("{e}") }
-  plan = storage.load(folder) catch e { return report("{e}") }
-  var state = State { saver: Saver.new(plan), screen: Screen { app: App.new(plan) } }
+  files = storage.read_timetable(folder) catch e { return report("{e}") }
+  plan = storage.load(folder, files) catch e { return report("{e}") }
+  var state = State.new(files, plan)
   exit_code: u8 = match run_on_screen(edit state, folder) {
     :quit => 0
     :interrupted => 130  // as a shell reports Ctrl-C

@@ -131,11 +131,11 @@ test "whatever stops an export, the notice says which files are new" (free_bytes
 
   if free_bytes is some(bytes) { Fs.free_bytes = bytes }
   plan = small_day.plan("101")
-  var state = State { saver: Saver.new(plan), screen: Screen { app: App.new(plan) } }
+  var state = State.new(small_day.files(), plan)
   old_stabling = copy Fs.files.get("day/stabling.csv")
   state.export(DayFolder.open("day"))
 
-  notice = state.screen.app.notice
+  notice = state.screen.export_notice else panic("every export has a notice")
   has_workings = Fs.files.get("day/workings.csv") == export.workings(plan).bytes
   if has_workings and Fs.files.get("day/stabling.csv") == export.stabling(plan).bytes {
     expect notice.starts_with("Wrote workings.csv and stabling.csv")

@@ -7,15 +7,36 @@ import ./plan { Plan }
 import ./sheet
 import ./timetable_files { Files }
 
-pub fn load(folder: DayFolder) -> Plan {
-  day = timetable_files.parse(Files {
+pub fn read_timetable(folder: DayFolder) -> Files {
+  Files {
     stations: read_sheet(folder, "stations.csv"),
     trains: read_sheet(folder, "trains.csv"),
     trips: read_sheet(folder, "trips.csv"),
     tomorrow: read_sheet(folder, "tomorrow.csv"),
     routes: read_optional_sheet(folder, "routes.csv"),
-  })
+  }
+}
 
+// The first of the timetable's files that's no longer as it was read, or can't be read now.
+pub fn first_changed(folder: DayFolder, loaded: Files) -> Text? {
+  texts: [(Str, Str?); 5] = [
+    ("stations.csv", loaded.stations),
+    ("trains.csv", loaded.trains),
+    ("trips.csv", loaded.trips),
+    ("tomorrow.csv", loaded.tomorrow),
+    ("routes.csv", loaded.routes),
+  ]
+
+  for (name, text) in texts {
+    found = read_optional_sheet(folder, name) catch _ { return name }
+    if found != text { return name }
+  }
+
+  none
+}
+
+pub fn load(folder: DayFolder, files: Files) -> Plan {
+  day = timetable_files.parse(files)
   links = read_optional_sheet(folder, links_file.name) else return Plan.new(day)
   links_file.parse(day, links)
 }

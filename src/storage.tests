@@ -359,7 +359,11 @@ test "whatever the folder's links, an export changes nothing but its own two fil
 test "an export that fails halfway says which file it wrote" with scenarios {
   scenarios.run(main.main, autostart: false, () => {
     write_sample()
-    plan = scenarios.main_host().run_function(() => load(DayFolder.open("day")))
+    plan = scenarios.main_host().run_function(() => {
+      folder = DayFolder.open("day")
+      load(folder, read_timetable(folder))
+    })
+
     scenarios.main_host().run_function(() => io.make_folders("day/stabling.csv"))
     press(open("2 uncovered"), "e", "Wrote workings.csv, but not stabling.csv: it's a folder")
     expect read_file("day/workings.csv") == export.workings(plan)

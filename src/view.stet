@@ -36,7 +36,7 @@ pub data Screen {
   // The view has no files. Main does the saving and exporting, and these are how they talk.
   wants_export: Bool = false,
   wanted_trains_file: Text? = none,
-  trains_notice: Text? = none,  // This one wraps, or a long name would push its end off the screen.
+  export_notice: Text? = none,  // This one wraps, since it may have a long name or a warning.
   save_error: Text? = none,
   save_warning: Text? = none,
 }
@@ -45,7 +45,7 @@ pub data Screen {
 pub fn show(edit screen: Screen) {
   ui.intercept_keys(event => {
     screen.app.notice.clear()  // A notice lasts until the next key.
-    screen.trains_notice = none
+    screen.export_notice = none
     if screen.dialog is not none { return false }
     match event {
       :key(:tab, :plain) => screen.turn_page(1)
@@ -144,7 +144,7 @@ fn tally(text: Str, count: Size) {
 }
 
 fn status_line(screen: Screen) {
-  if screen.trains_notice is some(notice) { return ui.text(notice, style: styles.warning) }
+  if screen.export_notice is some(notice) { return ui.text(notice, style: styles.warning) }
   if not screen.app.notice.is_empty() { return ui.label(screen.app.notice, style: styles.warning) }
   ui.label("{screen.page.keys}  Tab page  e export  ? keys  q quit", style: styles.muted)
 }
