@@ -12,6 +12,7 @@ pub const right = "\x1b[C"
 pub const left = "\x1b[D"
 pub const end = "\x1b[F"
 pub const delete = "\x1b[3~"
+pub const page_up = "\x1b[5~"
 pub const page_down = "\x1b[6~"
 pub const all_covered = "101 102 | 201 202 | 301 302"
 
