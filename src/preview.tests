@@ -1,4 +1,5 @@
 import ./desk as desks { Desk, dialog_lines, page_down, page_up }
+import ./drawn_day { DrawnDay }
 import ./plain_day
 import ./small_day
 import ./timetable { Cars, Distance }
@@ -6,12 +7,20 @@ import ./timetable { Cars, Distance }
 // More than any of these days has of one line in a row, so that such a run isn't taken for the end.
 const max_repeats = 14
 
+// The lines between the dialog's offers and its keys, which the shortest terminals leave out.
+fn scrolled_lines(screen: Str) -> List<Text> {
+  lines = dialog_lines(screen)
+  separator = lines.find_where(line => line.starts_with("──")) else panic("the dialog is open")
+  keys = lines.find_where(line => line.contains("PgUp PgDn")) else lines.size
+  copy lines[separator + 1..keys]
+}
+
 // The lines that the open dialog shows as this key is pressed until it has no effect.
 fn lines_seen(edit desk: Desk, key: Str) -> Set<Text> {
-  var page = dialog_lines(desk.press("")), seen = Set<Text>(), repeats = 0
+  var page = scrolled_lines(desk.press("")), seen = Set<Text>(), repeats = 0
   while repeats < max_repeats {
     seen.extend(page)
-    next = dialog_lines(desk.press(key))
+    next = scrolled_lines(desk.press(key))
     repeats = if next == page { repeats + 1 } else { 0 }
     page = next
   }
@@ -39,4 +48,56 @@ test "a short terminal pages through both nights and all five faults of an excha
       expect seen.has("Carries over: {trip} leaves from KYN, but R2 is at TNA")
     }
   }
+}
+
+// With six rows, each of the dialogs has room for one line of its preview.
+type Rows = Int where 6 <= it <= 24
+
+test "at any height, PgDn and PgUp each show all that a tall terminal does" (
+  drawn: DrawnDay,
+  rows: Rows,
+) {
+  for keys in ["x", "X", "r", "r47:59", "R"] {
+    var tall = Desk.on(drawn.plan(), (80, 24)), short = Desk.on(drawn.plan(), (80, rows))
+    _ = tall.press(keys)
+    _ = short.press(keys)
+    wanted = lines_seen(edit tall, page_down)
+    for key in [page_down, page_up] {
+      // A scroll bar may wrap the end of a long line.
+      seen = lines_seen(edit short, key)
+      for line in wanted {
+        expect seen.any(shown => shown.contains(line.first_bytes(60)))
+      }
+    }
+  }
+}
+
+// The text of a screen that has just these lines, after this key.
+fn page_after(edit session: ui.Session, key: Str, lines: [Text]) -> Text {
+  session.send_keys(key)
+  frame = session.render((edit provider) => with ui.View = edit provider {
+    scroll("lines", () => for line in lines { ui.text(line) })
+  })
+
+  frame.text()
+}
+
+type WordCount = Size where 1 <= it <= 8
+type WordCounts = List<WordCount> where it.size <= 5
+
+test "paging shows every word of lines that wrap" (counts: WordCounts, rows: WordCount) {
+  words = List.filled_by(counts.size, at => List.filled_by(counts[at], word => "w{at}.{word}"))
+  lines = words.map(line => line.join(" "))
+  var session = ui.Session.new((12, rows))
+  for key in [page_down, page_up] {
+    var seen = page_after(edit session, "", lines)
+    for _ in 0..counts.sum() { seen.add(page_after(edit session, key, lines)) }
+    expect words.all(line => line.all(word => seen.contains(word)))
+  }
+}
+
+test "PgDn moves by four lines, if that many are in view" {
+  lines = List.filled_by(20, at => "line {at}")
+  var session = ui.Session.new((12, each(4, 5, 11)))
+  expect page_after(edit session, page_down, lines).starts_with("line 4")
 }
