@@ -57,6 +57,7 @@ The owner has settled these:
 - A gap or a short turn further along a row doesn't stop an exchange. The preview has a "Carries
   over:" line for each fault of a trip that would change trains, with the new train's name. These
   come just before the causes and solves, the cursor's train first, each row in its order.
+- PgUp and PgDn move a preview by four lines, or by as many as are in view if that's fewer.
 - A spare train, or one that has finished, can take over another's remaining trips.
 - An empty run counts as a trip does in the checks, the night and exchanges. It keeps its stations
   and times whatever else changes, can't be typed, suggested or found by number, and Del deletes it.

@@ -6,7 +6,7 @@ import ./review { Review }
 import ./styles
 import ./wording
 
-const scroll_rows = 4
+const max_scroll_rows = 4
 
 // The plan and the night as they would be after the change.
 pub data Preview { plan: Plan, night: Night, problems: List<Problem> }
@@ -45,15 +45,19 @@ pub fn Preview.show_problems(self, before: Review) {
 // A preview and the refusals can be of any length, so they wrap, and PgUp and PgDn scroll them.
 // Under a new name, they start at the top.
 pub fn scroll(name: Str, lines: fn()) {
-  ui.intercept_keys(event => {
-    match event {
-      :key(:page_up, :plain) => ui.scroll_by(name, -scroll_rows)
-      :key(:page_down, :plain) => ui.scroll_by(name, scroll_rows)
-      else => return false
-    }
+  // With the default height, a short terminal would leave this no row at all.
+  ui.with_size(height: :auto, (_, rows_in_view) => {
+    step = min(rows_in_view, max_scroll_rows)
+    ui.intercept_keys(event => {
+      match event {
+        :key(:page_up, :plain) => ui.scroll_by(name, -step)
+        :key(:page_down, :plain) => ui.scroll_by(name, step)
+        else => return false
+      }
 
-    true
+      true
+    })
+
+    ui.scroll(name, takes_focus: false, lines)
   })
-
-  ui.scroll(name, takes_focus: false, lines)
 }
