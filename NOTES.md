@@ -1,11 +1,7 @@
 # Notes
 
 ## Open questions about the spec
-- Should `E` ever replace one of the day's own files? Its ticket says that a file of that name is
-  replaced without asking, but `trains` or `links` would break rule 9, and `links-replaced-1` would
-  lose what rule 7 kept. For now the rules win: nothing is written, and the screen says why.
-
-The owner has settled these:
+None is open. The owner has settled these:
 - A bad entry is marked, not refused, and its fault is carried into the export.
 - A train has two distances: one at which it's due for inspection that night, and a limit that no
   trip may take it past.
@@ -14,6 +10,13 @@ The owner has settled these:
 - Inspections go to the due trains with the least distance left, even if one then has no siding or
   misses a departure.
 - `/` finds the trip when a train has the same name.
+- `E` never replaces the day's own files or a kept copy of links.csv, and writes a name such as
+  `=1+1` as it is.
+- The night has no end. A train counts where its row ends, however late, even if the row has a fault.
+- The next day's folder doesn't know when an inspection finishes. Only tonight's check of the first
+  departures does.
+- `00:30` means this morning, and `24:30` is after midnight.
+- A trip's number that starts with a letter needs Enter first.
 
 ## Rules that must always hold
 1. Each trip is worked by one train or listed as uncovered: never twice, and never neither.
@@ -89,9 +92,8 @@ The owner has settled these:
   taken up. A copy is kept of any links.csv that isn't byte for byte what the program would write,
   even if only its order or line endings differ. The warning stays up, and is repeated at the end.
 - Only one copy of the program can have a folder open.
-- If the folder is renamed, or a symbolic link to it is repointed, saves and exports still go to it.
-  If it's deleted, they fail. A symbolic link inside it can only be followed while the folder has
-  the name that it was opened by, so after that, a day that's read through one can't be exported.
+- A symbolic link in the folder is followed only while the folder has the name that it was opened
+  by. After that, a day whose timetable is read through one is still saved, but an export fails.
 - A symbolic link that leads out of the folder isn't read, and a links.csv that's a symbolic link
   can't be saved. Each gives "access is denied".
 - A failed save is tried again every two seconds. If it still fails at the end, the links are

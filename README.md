@@ -38,6 +38,10 @@ Then press Tab to see the night, `e` to export, and `E` to write tomorrow's list
 | `?`, `q` | List the keys, quit |
 
 A run leaves as early as it can. To hold it back, type a time such as `22:30` in either list.
+`00:30` means this morning, so for half past midnight tonight, type `24:30`.
+
+Always press Enter before a trip's number that starts with a letter. Otherwise the letter is taken
+as a key, so that `K12` adds trip 12, and `X5` opens the exchanges.
 
 ## The day's folder
 You supply four UTF-8 CSV files, and a fifth if trains may run empty. Columns may be in any order,
@@ -57,6 +61,16 @@ of your own, it's first copied to links-replaced-1.csv (or -2, and so on), and t
 A run's line there has an empty `trip`, and its `from`, `departs` and `to`. Its minutes and distance
 come from routes.csv.
 
+If you've made any change, and links.csv is missing or different when you quit, it's saved again in
+the same way, after Ctrl-C or SIGTERM too. If it can't be, your links are printed, with the reason.
+If you've made no change, quitting writes nothing.
+
+Everything is written in the folder that you opened, even if it's been renamed and another has taken
+its name. If it's been deleted, saves and exports fail, and say so.
+
+The files are read once, at the start, and `e` and `E` write what the screen shows. If a timetable
+file has changed since, they then name it, and tell you to restart.
+
 `e` writes workings.csv, with a line for every trip and run and the uncovered trips last, and
 stabling.csv, with a line for every train and for each first departure that has none. If either is a
 symbolic link, it writes neither. A run has an empty `trip`, and the status `empty` or `fault`.
@@ -68,9 +82,19 @@ or a digit. A file of that name is replaced without asking, unless it's one of t
 links.csv, a kept copy of links.csv or a symbolic link. So you can't export as `trains`: choose
 another name, and copy that file into the next day's folder as trains.csv.
 
+Before you rely on the night or on that file:
+- The night has no end. A train counts as stabled and inspected where its row ends, however late it
+  gets there, and even if the row has a fault. So mend the faults first.
+- The next day's folder doesn't know when an inspection finishes. Only tonight's check of the first
+  departures in tomorrow.csv allows for it.
+- `E` writes a train's name as it is, so a spreadsheet may run one such as `=1+1` as a formula.
+
 ## What's proved
-These are proved for every timetable that the program accepts. The proofs start once its files have
-been read, and end before a screen is drawn or a file is written.
+The program opens a folder for writing only once, and writes every file through that opened folder,
+never by a path. That the folder stays the same one when its name is taken is only tested.
+
+The rest are proved for every timetable that the program accepts. Those proofs start once its files
+have been read, and end before a screen is drawn or a file is written.
 
 The day:
 - The timetable has no station, train, trip or route twice, and names only stations that are in
@@ -138,6 +162,7 @@ it runs, and the exchange or run that you pick is checked again before it's made
 
 These are only tested:
 - That every line of a file is read, with each cell in the right field, and the messages for mistakes.
+  That includes refusing a cell with a line break.
 - That as many trains and departures as possible get a siding or a train, which go without, and that
   as few trains with a problem as possible are sent out. That's compared with an exhaustive search.
 - Which fault is named, and that a trip which would fit is suggested.
@@ -148,14 +173,17 @@ These are only tested:
 - The exports' headings, the other columns of `e`'s files, such as times and distances, and the order
   of the workings.
 - That tomorrow's trains have two decimals in each distance, and read back as trains.csv.
-- The screens' text, the keys, the previews with the faults that they carry over or give, and undo
-  and redo. Colours aren't tested.
+- The screens' text, the keys, the previews with the faults that they carry over or give, paging
+  through them in a short terminal, and undo and redo. Colours aren't tested.
 - That links.csv reads back as the plan that was saved, with its runs.
 - Saving and writing the exports, including a power cut, a full disk, a second copy of the
   program and edits to links.csv while it runs. So is that an export never changes the timetable's
   files or links.csv, whatever symbolic links the folder has or name `E` is given, and that `E`
   doesn't replace a kept copy of links.csv.
+- That a changed plan is in links.csv or is printed when the program ends.
+- The exports' warning that a timetable file has changed.
 
 With 300 trains, 4,200 trips and 420 routes, a change takes about 5 ms, `r` and `R` about a tenth of
-a second, and `X` under a second. `X` slows steeply beyond that: with 1,500 trains through one
-terminus, it takes half a minute or more, and `R` a few seconds.
+a second, and `X` under a second. That's with 21 stations. `X` is slower when the trains share few:
+it takes about 1.2 s with six, and up to 6 s with two. It also slows steeply with more trains: with
+1,500 through one terminus, it takes half a minute or more, and `R` a few seconds.
