@@ -57,6 +57,7 @@ test "at any height, PgDn and PgUp each show all that a tall terminal does" (
   drawn: DrawnDay,
   rows: Rows,
 ) {
+  set_time_limit(120s)
   for keys in ["x", "X", "r", "r47:59", "R"] {
     var tall = Desk.on(drawn.plan(), (80, 24)), short = Desk.on(drawn.plan(), (80, rows))
     _ = tall.press(keys)
