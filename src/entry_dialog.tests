@@ -1,6 +1,8 @@
 import ./desk as desks { Desk, all_covered, down, end, right, up }
 import ./plain_day
+import ./run_day
 import ./small_day
+import ./timetable_files { Files }
 
 test "trip numbers are typed across a row" {
   var desk = Desk.new("")
@@ -71,6 +73,15 @@ test "a number may be typed in the wrong case, unless several trips would match"
   expect desk.rows() == "K12 aB1"
   _ = desk.press("{down}\r")
   expect desk.rows() == "K12 Ab1 aB1"
+}
+
+test "a number that starts with a letter needs Enter first, or the letter is taken as a key" {
+  (keys, added) = each(("\rK12\r", "K12"), ("K12\r", "12"))
+  trips = run_day.files(trips: ["12,KYN,06:00,KYN,07:00", "K12,KYN,08:00,KYN,09:00"]).trips
+  day = timetable_files.parse(Files { ..run_day.files_with_spare(), trips })
+  var desk = Desk.on(small_day.plan_on(day, "101"))
+  _ = desk.press("{down}{keys}")
+  expect desk.rows() == "101 | {added}"
 }
 
 // Numbers in one family differ only in the case of their letters.

@@ -1,7 +1,7 @@
 import ./drawn_day { DrawnDay }
 import ./plain_day
 import ./plan as plans
-import ./run_day
+import ./run_day { day_with_spare }
 import ./small_day
 import ./timetable { Distance, Timetable }
 import ./timetable_files { Files }
@@ -103,10 +103,6 @@ test "the workings read back in order with every detail, even with an awkward na
       expect line[9].contains(wording.fault(train, trip, fault))
     }
   }
-}
-
-fn day_with_spare(kms: [Distance; 2] = [7990, 100]) -> Timetable {
-  timetable_files.parse(run_day.files_with_spare(kms))
 }
 
 test "tomorrow's trains start where they spend the night, with or without a siding" {

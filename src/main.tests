@@ -59,6 +59,14 @@ test "a missing file is reported" {
   expect main() == 1 and Log.lines[0].contains("tomorrow.csv")
 }
 
+test "a symbolic link that leads out of the folder stops the start" {
+  run_as_written()
+  io.rename("day/trips.csv", "trips.csv")
+  file_details.make_symlink("../trips.csv", "day/trips.csv")
+  expect main() == 1
+  expect Log.lines[0].contains("trips.csv") and Log.lines[0].contains("access is denied")
+}
+
 test "links that don't fit the timetable are reported, and left as they are" {
   run_as_written()
   Fs.files["day/links.csv"] = copy "train,trip\nR1,999\n".bytes

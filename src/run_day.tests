@@ -1,7 +1,7 @@
 // An evening on which trains end at TNA, and can run empty to KYN or to CLA, which inspects.
 import ./plan as plans { Plan }
 import ./small_day
-import ./timetable { Distance }
+import ./timetable { Distance, Timetable }
 import ./timetable_files { Files }
 
 pub const routes = """
@@ -40,6 +40,10 @@ pub fn plan(rows: Str, kms: [Distance] = [100], trips: [Str] = [], tomorrow: [St
 // R1 and R2, with 101 as the only trip, and TNA to CLA as the only route.
 pub fn files_with_spare(kms: [Distance; 2] = [7990, 100]) -> Files {
   Files { ..files(kms), trips: files().trips, routes: "from,to,minutes,km\nTNA,CLA,25,18\n" }
+}
+
+pub fn day_with_spare(kms: [Distance; 2] = [7990, 100]) -> Timetable {
+  timetable_files.parse(files_with_spare(kms))
 }
 
 fn trip_lines(trips: [Str]) -> Text { trips.map(trip => "{trip},50,12,15\n").join("") }

@@ -55,6 +55,12 @@ test "no run leaves before the time that's typed" {
   expect desk.rows() == "101 TNA→CLA@{first[..5]}"
 }
 
+test "00:30 means this morning, and 24:30 is after midnight" {
+  (time, journey) = each(("00:30", "TNA 22:05 → CLA 22:30"), ("24:30", "TNA 24:30 → CLA 24:55"))
+  var desk = desk_on(small_day.plan_on(run_day.day_with_spare(), "101"))
+  expect offers_on(desk.press("{end}r{time}")) == ["R1 {journey} 18 km faults 0 → 0 problems 1 → 0"]
+}
+
 test "with nothing on offer, the reasons are given, and Enter makes nothing" {
   var desk = desk_before_901()
   screen = desk.press("{end}r47:35")

@@ -485,6 +485,39 @@ test "faults and uncovered trips don't stop E, which counts them" with scenarios
   })
 }
 
+test "a train counts as inspected however late it gets there" with scenarios {
+  scenarios.run(main.main, autostart: false, () => {
+    app = open_day_with_spare()
+    press(app, "{right}r47:00\r", "0 night problems")
+    expect screen(app).contains("Tonight  CLA · 8,058 km · inspection booked")
+    press(app, "Esat\r", wrote_sat)
+    expect read_file("day/sat.csv") == trains_with("R1,12,CLA,0.00,8000.00,8600.00")
+  })
+}
+
+test "a train counts as inspected where its row ends, even if the row has a fault" with scenarios {
+  scenarios.run(main.main, autostart: false, () => {
+    files = run_day.files_with_spare()
+    trips = files.trips.replace("KYN,21:00,TNA", "TNA,21:00,CLA")
+    write_with_101_worked(Files { ..files, trips })
+    app = open("1 fault  0 night problems")
+    expect screen(app).contains("Tonight  CLA · 8,040 km · inspection booked")
+    press(app, "Esat\r", "Wrote sat.csv, with 0 uncovered trips and 1 fault.")
+    expect read_file("day/sat.csv") == trains_with("R1,12,CLA,0.00,8000.00,8600.00")
+  })
+}
+
+test "E replaces stabling.csv, until the next e" with scenarios {
+  scenarios.run(main.main, autostart: false, () => {
+    app = open_day_with_spare()
+    press(app, "e", "Wrote workings.csv and stabling.csv")
+    press(app, "Establing\r", "Wrote stabling.csv, with 0 uncovered trips and 0 faults.")
+    expect read_file("day/stabling.csv") == trains_with("R1,12,TNA,8040.00,8000.00,8600.00")
+    press(app, "e", "Wrote workings.csv and stabling.csv")
+    expect read_file("day/stabling.csv")?.lines().get(1) == "R1,12,TNA,8040.00,yes,missed,,problem"
+  })
+}
+
 test "E writes nothing for a bad name or Esc, and a name's letters neither quit nor undo"
     with scenarios {
   scenarios.run(main.main, autostart: false, () => {

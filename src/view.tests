@@ -1,11 +1,14 @@
 import ./checks
-import ./desk as desks { Desk, all_covered, delete, down, end, left, right, up }
+import ./desk as desks {
+  Desk, all_covered, delete, down, end, home, left, page_down, page_up, right, up,
+}
 import ./drawn_day { DrawnDay }
 import ./exchange
 import ./night as nights { Night }
 import ./plan
 import ./run_day
 import ./small_day
+import ./timetable { Train }
 import ./timetable_files
 
 test "each row shows a train's trips and its night" {
@@ -70,6 +73,22 @@ test "the cursor stays inside the grid" {
   expect desk.screen.app.cursor == plan.Cell { train: 1, column: 1 }
   _ = desk.press("{down}{down}")
   expect desk.screen.app.cursor == plan.Cell { train: 2, column: 0 }
+}
+
+test "PgDn and PgUp move by ten trains, and End and Home go to the ends of a row" {
+  var day = run_day.day_with_spare()
+  for number in 3..=15 {
+    day.trains.push(Train { ..day.trains[1], name: "R{number}" })
+  }
+
+  var desk = Desk.on(small_day.plan_on(day, "101"), (80, 24))
+  for (key, train) in [(page_down, "R11"), (page_down, "R15"), (page_up, "R5"), (page_up, "R1")] {
+    expect desk.press(key).contains(" {train} · due for inspection")
+  }
+
+  expect desk.press(end).contains("Then no more trips")
+  expect desk.press(home).contains("Then 101 KYN 21:00")
+  expect desk.press("Z").contains("There's nothing to redo.")
 }
 
 test "a long row scrolls, and an edge shows a fault that's out of sight" {
@@ -167,6 +186,14 @@ test "/ finds a trip or a train" {
   expect desk.screen.app.cursor == plan.Cell { train: 2, column: 0 }
   expect desk.press("/302\r").contains("302 is uncovered.")
   expect desk.press("/R9\r").contains("There's no trip or train R9.")
+}
+
+test "/ finds the trip when a train has the same name" {
+  var day = run_day.day_with_spare()
+  day.trains[1].name = "101"
+  var desk = Desk.on(small_day.plan_on(day, "101"))
+  _ = desk.press("{down}/101\r")
+  expect desk.screen.app.cursor == plan.Cell { train: 0, column: 0 }
 }
 
 test "? lists the keys" {
