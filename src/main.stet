@@ -83,7 +83,7 @@ fn State.export_trains(edit self, folder: DayFolder, name: Str) {
 fn State.report_export(edit self, folder: DayFolder, notice: Str) {
   @screen.export_notice = match storage.first_changed(folder, @loaded.value) {
     none => copy notice
-    some(name) => "{notice}\n{name} has changed. Restart to use it."
+    some(file) => "{notice}\n{file.file_name} has changed. Restart to use it."
   }
 }
 

@@ -5,31 +5,26 @@ import ./export
 import ./links_file
 import ./plan { Plan }
 import ./sheet
-import ./timetable_files { Files }
+import ./timetable_files { File, Files }
+
+// Every file that the day is read from.
+pub const input_names: List<Text> = File.all.map(file => copy file.file_name) + [links_file.name]
 
 pub fn read_timetable(folder: DayFolder) -> Files {
   Files {
-    stations: read_sheet(folder, "stations.csv"),
-    trains: read_sheet(folder, "trains.csv"),
-    trips: read_sheet(folder, "trips.csv"),
-    tomorrow: read_sheet(folder, "tomorrow.csv"),
-    routes: read_optional_sheet(folder, "routes.csv"),
+    stations: read_sheet(folder, File.stations.file_name),
+    trains: read_sheet(folder, File.trains.file_name),
+    trips: read_sheet(folder, File.trips.file_name),
+    tomorrow: read_sheet(folder, File.tomorrow.file_name),
+    routes: read_optional_sheet(folder, File.routes.file_name),
   }
 }
 
 // The first of the timetable's files that's no longer as it was read, or can't be read now.
-pub fn first_changed(folder: DayFolder, loaded: Files) -> Text? {
-  texts: [(Str, Str?); 5] = [
-    ("stations.csv", loaded.stations),
-    ("trains.csv", loaded.trains),
-    ("trips.csv", loaded.trips),
-    ("tomorrow.csv", loaded.tomorrow),
-    ("routes.csv", loaded.routes),
-  ]
-
-  for (name, text) in texts {
-    found = read_optional_sheet(folder, name) catch _ { return name }
-    if found != text { return name }
+pub fn first_changed(folder: DayFolder, loaded: Files) -> File? {
+  for file in File.all {
+    found = read_optional_sheet(folder, file.file_name) catch _ { return file }
+    if found != loaded.text_of(file) { return file }
   }
 
   none
@@ -96,15 +91,6 @@ fn is_name_of_copy(name: Str) -> Bool {
   number.parse_digits(10) is not none
 }
 
-const inputs: List<Text> = [
-  "stations.csv",
-  "trains.csv",
-  "trips.csv",
-  "tomorrow.csv",
-  "routes.csv",
-  links_file.name,
-]
-
 const workings_name = "workings.csv"
 const stabling_name = "stabling.csv"
 
@@ -155,7 +141,7 @@ pub fn save_tomorrows_trains(folder: DayFolder, name: Str, plan: Plan) {
 
 fn refuse_protected(folder: DayFolder, name: Str) {
   lower_name = name.lower_ascii()  // Some disks ignore the case of a name.
-  if inputs.has(lower_name) { fail Protected.input }
+  if input_names.has(lower_name) { fail Protected.input }
   if is_name_of_copy(lower_name) and folder.has(name) { fail Protected.kept_copy }
 }
 
@@ -164,7 +150,7 @@ fn refuse_unsafe_links(folder: DayFolder, exports: [Str]) {
     if folder.is_link(name) { fail UnsafeLink.is_export(name) }
   }
 
-  for name in inputs {
+  for name in input_names {
     target = folder.final_name(name) catch e { fail UnsafeLink.cannot_follow(name, e.reason) }
 
     // Some disks ignore the case of a name.

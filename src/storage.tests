@@ -441,7 +441,7 @@ fn open_day_with_spare(km: Distance = 7990) -> HostProcess {
 fn new_names() -> List<Text> {
   scenarios.main_host()
     .run_function(() => io.list_names("day"))
-    .filter(name => not inputs.has(name))
+    .filter(name => not input_names.has(name))
 }
 
 const wrote_sat = "Wrote sat.csv, with 0 uncovered trips and 0 faults."

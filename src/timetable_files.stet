@@ -2,15 +2,35 @@
 import ./sheet { BadFile, Row, read_rows }
 import ./timetable { Cars, Distance, Km, Route, Sidings, Station, Time, Timetable, Train, Trip }
 
+// A file is read through its line here, which also keeps exports from replacing it, and has them
+// warn if it has changed.
+pub table File | file_name: Text {
+  stations     | "stations.csv"
+  trains       | "trains.csv"
+  trips        | "trips.csv"
+  tomorrow     | "tomorrow.csv"
+  routes       | "routes.csv"
+}
+
 pub data Files { stations: Text, trains: Text, trips: Text, tomorrow: Text, routes: Text? = none }
+
+pub fn Files.text_of(self, file: File) -> Str? {
+  match file {
+    :stations => @stations
+    :trains => @trains
+    :trips => @trips
+    :tomorrow => @tomorrow
+    :routes => @routes
+  }
+}
 
 pub fn parse(files: Files) -> Timetable {
   claim if succeeds { timetable.is_consistent(result) }
 
   stations = parse_stations(files.stations)
   trains = parse_trains(files.trains, stations)
-  trips = parse_trips("trips.csv", files.trips, stations)
-  tomorrow = parse_trips("tomorrow.csv", files.tomorrow, stations)
+  trips = parse_trips(:trips, files.trips, stations)
+  tomorrow = parse_trips(:tomorrow, files.tomorrow, stations)
   routes = if files.routes is some(text) { parse_routes(text, stations) } else { List<Route>() }
   Timetable { stations, trains, trips, tomorrow, routes }
 }
@@ -20,7 +40,7 @@ fn parse_stations(text: Str) -> List<Station> {
 
   columns = ["station", "turnaround", "sidings", "inspections", "inspection_minutes"]
   var stations = List<Station>(), seen = Set<Text>()
-  for row in read_rows("stations.csv", text, columns) {
+  for row in read_rows(File.stations.file_name, text, columns) {
     invariant stations.all(listed => seen.has(listed.code))
 
     stations.push(Station {
@@ -48,7 +68,7 @@ fn parse_trains(text: Str, stations: [Station]) -> List<Train> {
 
   columns = ["train", "cars", "starts_at", "km", "due_km", "limit_km"]
   var trains = List<Train>(), seen = Set<Text>()
-  for row in read_rows("trains.csv", text, columns) {
+  for row in read_rows(File.trains.file_name, text, columns) {
     invariant trains.all(listed => seen.has(listed.name))
     invariant trains.all_distinct(listed => listed.name)
     invariant trains.all(listed => timetable.has_station(stations, listed.starts_at))
@@ -67,18 +87,18 @@ fn parse_trains(text: Str, stations: [Station]) -> List<Train> {
   }
 
   if trains.is_empty() {
-    fail BadFile { file: "trains.csv", line: 1, reason: "it lists no trains" }
+    fail BadFile { file: File.trains.file_name, line: 1, reason: "it lists no trains" }
   }
 
   trains
 }
 
-fn parse_trips(file: Str, text: Str, stations: [Station]) -> List<Trip> {
+fn parse_trips(file: File, text: Str, stations: [Station]) -> List<Trip> {
   claim if succeeds { timetable.are_listed_well(result, stations) }
 
   columns = ["trip", "from", "departs", "to", "arrives", "km", "min_cars", "max_cars"]
   var trips = List<Trip>(), seen = Set<Text>()
-  for row in read_rows(file, text, columns) {
+  for row in read_rows(file.file_name, text, columns) {
     invariant trips.all(listed => seen.has(listed.number))
     invariant trips.all_distinct(listed => listed.number)
     invariant trips.all(listed => timetable.agrees_with_stations(listed, stations))
@@ -114,7 +134,7 @@ fn parse_routes(text: Str, stations: [Station]) -> List<Route> {
   claim if succeeds { timetable.are_routed_well(result, stations) }
 
   var routes = List<Route>(), seen = Set<(Text, Text)>()
-  for row in read_rows("routes.csv", text, ["from", "to", "minutes", "km"]) {
+  for row in read_rows(File.routes.file_name, text, ["from", "to", "minutes", "km"]) {
     origin = station(row, "from", stations)
     (from, to) = (copy origin.code, copy station(row, "to", stations).code)
     if from == to { fail row.error("from and to are both {from}") }
