@@ -10,9 +10,11 @@ import extra/term_ui as ui
 import ./app { App }
 import ./day_folder { DayFolder }
 import ./links_file
+import ./loading
 import ./plan { Plan }
 import ./review { Review }
-import ./storage { HalfExported, Saver }
+import ./saving { Saver }
+import ./storage { HalfExported }
 import ./timetable_files { Files }
 import ./view { Screen }
 
@@ -81,7 +83,7 @@ fn State.export_trains(edit self, folder: DayFolder, name: Str) {
 
 // What was written comes from the timetable as it was loaded, so this warns if that's out of date.
 fn State.report_export(edit self, folder: DayFolder, notice: Str) {
-  @screen.export_notice = match storage.first_changed(folder, @loaded.value) {
+  @screen.export_notice = match loading.first_changed(folder, @loaded.value) {
     none => copy notice
     some(file) => "{notice}\n{file.file_name} has changed. Restart to use it."
   }
@@ -126,8 +128,8 @@ pub fn main() -> u8 {
 
   options = cli.read<Options>("links") catch e { return cli.report(e) }
   folder = DayFolder.open(options.folder.path()) catch e { return report("{e}") }
-  files = storage.read_timetable(folder) catch e { return report("{e}") }
-  plan = storage.load(folder, files) catch e { return report("{e}") }
+  files = loading.read_timetable(folder) catch e { return report("{e}") }
+  plan = loading.read_plan(folder, files) catch e { return report("{e}") }
   var state = State.new(files, plan)
   exit_code: u8 = match run_on_screen(edit state, folder) {
     :quit => 0

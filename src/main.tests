@@ -3,7 +3,7 @@ import file_details
 import sockets { FakeSignals }
 import system { FakeDisk, FakeEnv, FakeLog, FakeStdin, FakeStdout }
 import unix { FakeTerminal }
-import ./export
+import ./export_files
 import ./small_day
 
 fn disk_with_day() -> FakeDisk {
@@ -144,8 +144,8 @@ test "whatever stops an export, the notice says which files are new" (free_bytes
   state.export(DayFolder.open("day"))
 
   notice = state.screen.export_notice else panic("every export has a notice")
-  has_workings = Fs.files.get("day/workings.csv") == export.workings(plan).bytes
-  if has_workings and Fs.files.get("day/stabling.csv") == export.stabling(plan).bytes {
+  has_workings = Fs.files.get("day/workings.csv") == export_files.workings(plan).bytes
+  if has_workings and Fs.files.get("day/stabling.csv") == export_files.stabling(plan).bytes {
     expect notice.starts_with("Wrote workings.csv and stabling.csv")
   } else {
     start = if has_workings {

@@ -7,10 +7,14 @@ import server/scenarios {
   HostProcess, becomes_true, power_loss, read_file, set_disk_fault, start_command, write_file,
 }
 import ./desk as desks { Desk, all_covered, delete, down, right, up }
+import ./links_file
+import ./loading
 import ./main
 import ./run_day
+import ./saving { Saver }
 import ./small_day
 import ./timetable { Distance }
+import ./timetable_files { Files }
 
 fn screen(app: HostProcess) -> Text {
   var pane = tui.Pane.new(80, 24, 0)
@@ -146,8 +150,8 @@ test "after any change, the file has the plan or the screen says that it hasn't"
     scenarios.main_host().start()
     shown = desk.screen.app.review.plan
     expect read_file("day/links.csv") == links_file.text(shown)
-    expect read_file("day/workings.csv") == export.workings(shown)
-    expect read_file("day/stabling.csv") == export.stabling(shown)
+    expect read_file("day/workings.csv") == export_files.workings(shown)
+    expect read_file("day/stabling.csv") == export_files.stabling(shown)
   })
 }
 
@@ -195,8 +199,8 @@ test "e exports the workings and the stabling" with scenarios {
   scenarios.run(main.main, autostart: false, () => {
     write_day()
     press(open("6 uncovered"), "101\re", "with 5 uncovered trips and 0 faults.")
-    expect read_file("day/workings.csv") == export.workings(small_day.plan("101"))
-    expect read_file("day/stabling.csv") == export.stabling(small_day.plan("101"))
+    expect read_file("day/workings.csv") == export_files.workings(small_day.plan("101"))
+    expect read_file("day/stabling.csv") == export_files.stabling(small_day.plan("101"))
   })
 }
 
@@ -350,8 +354,8 @@ test "whatever the folder's links, an export changes nothing but its own two fil
     and inputs.all(name => end_of(links, name) is some(end) and not exported.has(end))
   expect is_refused != is_safe
   if is_safe {
-    expect text_at(:workings) == export.workings(plan)
-    expect text_at(:stabling) == export.stabling(plan)
+    expect text_at(:workings) == export_files.workings(plan)
+    expect text_at(:stabling) == export_files.stabling(plan)
     if not links.has(:other) { expect text_at(:other) == before[Int(Name.other)] }
   }
 }
@@ -361,12 +365,12 @@ test "an export that fails halfway says which file it wrote" with scenarios {
     write_sample()
     plan = scenarios.main_host().run_function(() => {
       folder = DayFolder.open("day")
-      load(folder, read_timetable(folder))
+      loading.read_plan(folder, loading.read_timetable(folder))
     })
 
     scenarios.main_host().run_function(() => io.make_folders("day/stabling.csv"))
     press(open("2 uncovered"), "e", "Wrote workings.csv, but not stabling.csv: it's a folder")
-    expect read_file("day/workings.csv") == export.workings(plan)
+    expect read_file("day/workings.csv") == export_files.workings(plan)
   })
 }
 
@@ -385,7 +389,8 @@ test "whatever the name and the folder's links, tomorrow's trains change none of
   expect inputs.all(name => text_at(name) == before[Int(name)])
   for name in Name.all {
     is_new = not is_refused and end_of(links, name) == chosen
-    expect text_at(name) == if is_new { export.tomorrows_trains(plan) } else { before[Int(name)] }
+    expect text_at(name)
+      == if is_new { export_files.tomorrows_trains(plan) } else { before[Int(name)] }
   }
 
   is_safe =
@@ -419,7 +424,7 @@ test "tomorrow's trains don't replace a kept copy of links.csv, nor does a copy 
 
   expect save_tomorrows_trains(folder, "links-replaced-2.csv", plan) fails :kept_copy
   expect io.read_text("day/links-replaced-2.csv") == "someone's work"
-  expect io.read_text("day/links-replaced-1.csv") == export.tomorrows_trains(plan)
+  expect io.read_text("day/links-replaced-1.csv") == export_files.tomorrows_trains(plan)
 }
 
 test "tomorrow's trains replace a file whose name is only like one of the day's"
@@ -429,7 +434,7 @@ test "tomorrow's trains replace a file whose name is only like one of the day's"
   io.make_folders("day")
   io.save("day/{name}", "old")
   save_tomorrows_trains(DayFolder.open("day"), name, small_day.plan(""))
-  expect io.read_text("day/{name}") == export.tomorrows_trains(small_day.plan(""))
+  expect io.read_text("day/{name}") == export_files.tomorrows_trains(small_day.plan(""))
 }
 
 fn open_day_with_spare(km: Distance = 7990) -> HostProcess {
@@ -441,7 +446,7 @@ fn open_day_with_spare(km: Distance = 7990) -> HostProcess {
 fn new_names() -> List<Text> {
   scenarios.main_host()
     .run_function(() => io.list_names("day"))
-    .filter(name => not input_names.has(name))
+    .filter(name => not loading.input_names.has(name))
 }
 
 const wrote_sat = "Wrote sat.csv, with 0 uncovered trips and 0 faults."
@@ -798,8 +803,8 @@ test "an export writes what's shown, and names just the first timetable file tha
     }
 
     plan = Plan.new(timetable_files.parse(files))
-    expect read_file("day/workings.csv") == export.workings(plan)
-    expect read_file("day/sat.csv") == export.tomorrows_trains(plan)
+    expect read_file("day/workings.csv") == export_files.workings(plan)
+    expect read_file("day/sat.csv") == export_files.tomorrows_trains(plan)
   })
 }
 
