@@ -8,12 +8,15 @@ import ./timetable { Run }
 // A plan to go back to, with the cell at which it was changed.
 type Version { plan: Frozen<Plan>, cursor: Cell }
 
+// A message for the bottom of the screen. If it's too long, `one_line` is cut short.
+pub type Notice = one_line(Text) | wrapped(Text)
+
 pub type App {
   pub readonly review: Frozen<Review>,
   pub readonly cursor: Cell,
   pub readonly meetings: Meetings,  // at the cursor
   pub readonly changes: Size = 0,   // counts undos too
-  pub notice: Text = "",
+  pub notice: Notice? = none,
   past: List<Version> = [],
   future: List<Version> = [],
 }
@@ -31,6 +34,8 @@ pub fn App.new(take plan: Plan) -> App {
   cursor = Cell { train: 0, column: 0 }
   App { meetings: exchange.meetings(plan, cursor), review: Frozen.of(Review.new(plan)), cursor }
 }
+
+pub fn App.notify(edit self, text: Str) { @notice = :one_line(text) }
 
 // Moves the cursor to this cell, or as near to it as the grid goes.
 pub fn App.move_to(edit self, train: Int, column: Int) {
@@ -72,10 +77,10 @@ pub fn App.remove_trip(edit self) {
   column = min(@cursor.column, row.size - 1)
   var plan = @review.plan
   plan.remove(Cell { train: @cursor.train, column })
-  @notice = match row[column] {
+  @notify(match row[column] {
     :trip(trip) => "{plan.day.trips[trip].number} is now uncovered."
     :run(run) => "The run to {plan.day.routes[run.route].to} is deleted."
-  }
+  })
 
   @change_to(plan)
 }
@@ -83,7 +88,7 @@ pub fn App.remove_trip(edit self) {
 pub fn App.exchange(edit self, own: Cell, other: Cell) {
   plan = exchange.make(@review.plan, own, other) else panic("only an offer is taken")
   names = "{plan.day.trains[own.train].name} and {plan.day.trains[other.train].name}"
-  @notice = "{names} have exchanged the rest of their days. z undoes it."
+  @notify("{names} have exchanged the rest of their days. z undoes it.")
   @move_to(own.train, own.column)
   @change_to(plan)
 }
@@ -92,20 +97,20 @@ pub fn App.exchange(edit self, own: Cell, other: Cell) {
 pub fn App.add_run(edit self, cell: Cell, run: Run) {
   plan = empty_runs.make(@review.plan, cell, run) else panic("only an offer is taken")
   (train, route) = (plan.day.trains[cell.train], plan.day.routes[run.route])
-  @notice = "{train.name} runs empty from {route.from} to {route.to}. z undoes it."
+  @notify("{train.name} runs empty from {route.from} to {route.to}. z undoes it.")
   @move_to(cell.train, cell.column)
   @change_to(plan)
   @move_by(0, 1)
 }
 
 pub fn App.undo(edit self) {
-  version = @past.pop() else return @notice.add("There's nothing to undo.")
+  version = @past.pop() else return @notify("There's nothing to undo.")
   @future.push(Version { plan: Frozen.of(@review.plan), cursor: version.cursor })
   @show(version.plan.value, version.cursor)
 }
 
 pub fn App.redo(edit self) {
-  version = @future.pop() else return @notice.add("There's nothing to redo.")
+  version = @future.pop() else return @notify("There's nothing to redo.")
   @past.push(Version { plan: Frozen.of(@review.plan), cursor: version.cursor })
   @show(version.plan.value, version.cursor)
 }

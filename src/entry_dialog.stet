@@ -139,7 +139,7 @@ fn Entry.submit(edit self, edit app: App) -> Bool {
     none => app.assign(trip)
     some(cell) if cell.train == app.cursor.train => {
       app.move_to(cell.train, cell.column)
-      app.notice = "{app.review.plan.day.trips[trip].number} is already in this row."
+      app.notify("{app.review.plan.day.trips[trip].number} is already in this row.")
     }
     some(_) => @moving = trip
   }

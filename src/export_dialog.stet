@@ -1,5 +1,6 @@
 // Naming the file for tomorrow's trains.
 import extra/term_ui as ui
+import ./exporting { Export }
 import ./styles
 
 const max_name_size = 30
@@ -35,14 +36,14 @@ pub type Namer { typed: Text = "", problem: NameProblem? = none }
 
 pub fn Namer.new() -> Namer { Namer {} }
 
-// Returns whether the dialog is finished. Unless it's canceled, it sets `file_name` as it finishes.
-pub fn Namer.show(edit self, edit file_name: Text?) -> Bool {
+// Returns whether the dialog is finished. Unless it's canceled, it sets `wanted` as it finishes.
+pub fn Namer.show(edit self, edit wanted: Export?) -> Bool {
   var is_done = false
   ui.dialog("export", "Export tomorrow's trains", width: :fixed(60), () => {
     before = copy @typed
     is_submitted = ui.text_input("name", edit @typed, placeholder: "Name of the file")
     if @typed != before { @problem = none }
-    if is_submitted { is_done = @submit(edit file_name) }
+    if is_submitted { is_done = @submit(edit wanted) }
     match @problem {
       none => ui.label("Enter export  Esc cancel", style: styles.muted)
       some(problem) => ui.text(problem.message, style: styles.bad)
@@ -54,9 +55,9 @@ pub fn Namer.show(edit self, edit file_name: Text?) -> Bool {
   is_done
 }
 
-fn Namer.submit(edit self, edit file_name: Text?) -> Bool {
+fn Namer.submit(edit self, edit wanted: Export?) -> Bool {
   @problem = name_problem(@typed)
   if @problem is not none { return false }
-  file_name = if @typed.ends_with(".csv") { @typed } else { @typed + ".csv" }
+  wanted = :tomorrows_trains(if @typed.ends_with(".csv") { @typed } else { @typed + ".csv" })
   true
 }

@@ -16,8 +16,7 @@ test "E asks for a name on any page, and adds .csv unless it's there" {
   )
 
   expect not desk.press("{typed}\r").contains(title)
-  expect desk.screen.wanted_trains_file == file_name and desk.screen.app.changes == 0
-  expect not desk.screen.wants_export
+  expect desk.screen.wanted_export == :tomorrows_trains(file_name) and desk.screen.app.changes == 0
 }
 
 test "a bad name leaves the box open, which says why" {
@@ -36,19 +35,19 @@ test "a bad name leaves the box open, which says why" {
   )
 
   expect dialog_lines(desk.press("E{typed}\r")).has(reason)
-  expect desk.screen.wanted_trains_file is none
+  expect desk.screen.wanted_export is none
 }
 
 test "a bad name can be corrected" {
   var desk = Desk.new(all_covered)
   expect dialog_lines(desk.press("Esat?\r\x7f")).join("|").contains("|sat|Enter export Esc cancel|")
   _ = desk.press("\r")
-  expect desk.screen.wanted_trains_file == "sat.csv"
+  expect desk.screen.wanted_export == :tomorrows_trains("sat.csv")
 }
 
 test "Esc cancels, and the box opens empty the next time" {
   var desk = Desk.new(all_covered)
   expect not desk.press("Esat\x1b").contains(title)
   expect desk.press("E\r").contains("Type a name first.")
-  expect desk.screen.wanted_trains_file is none
+  expect desk.screen.wanted_export is none
 }

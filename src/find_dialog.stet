@@ -33,7 +33,7 @@ fn go_to(edit app: App, name: Str) -> Bool {
   if app.review.plan.day.find_trip(name) is some(trip) {
     match app.review.plan.cell_of(trip) {
       some(cell) => app.move_to(cell.train, cell.column)
-      none => app.notice = "{name} is uncovered."
+      none => app.notify("{name} is uncovered.")
     }
 
     return true

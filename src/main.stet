@@ -9,12 +9,11 @@ import terminal
 import extra/term_ui as ui
 import ./app { App }
 import ./day_folder { DayFolder }
+import ./exporting { Export }
 import ./links_file
 import ./loading
 import ./plan { Plan }
-import ./review { Review }
 import ./saving { Saver }
-import ./storage { HalfExported }
 import ./timetable_files { Files }
 import ./view { Screen }
 
@@ -55,44 +54,9 @@ fn State.save_at_end(edit self, folder: DayFolder) {
   }
 }
 
-fn State.export(edit self, folder: DayFolder) {
-  review = @screen.app.review
-  storage.save_exports(folder, review.plan) catch e {
-    match e {
-      HalfExported(half) =>
-        @report_export(folder, "Wrote workings.csv, but not stabling.csv: {half.reason}")
-      else => @screen.export_notice = "The export failed: {e}"
-    }
-
-    return
-  }
-
-  @report_export(folder, export_notice("workings.csv and stabling.csv", review.value))
-}
-
-fn State.export_trains(edit self, folder: DayFolder, name: Str) {
-  review = @screen.app.review
-  storage.save_tomorrows_trains(folder, name, review.plan) catch e {
-    reason = if e is io.Error(error) { "{error.reason}" } else { "{e}" }
-    @screen.export_notice = "{name} wasn't written: {reason}"
-    return
-  }
-
-  @report_export(folder, export_notice(name, review.value))
-}
-
-// What was written comes from the timetable as it was loaded, so this warns if that's out of date.
-fn State.report_export(edit self, folder: DayFolder, notice: Str) {
-  @screen.export_notice = match loading.first_changed(folder, @loaded.value) {
-    none => copy notice
-    some(file) => "{notice}\n{file.file_name} has changed. Restart to use it."
-  }
-}
-
-fn export_notice(files: Str, review: Review) -> Text {
-  uncovered = review.uncovered.size.with_noun("uncovered trip", "uncovered trips")
-  faults = review.faulty_cells().size.with_noun("fault", "faults")
-  "Wrote {files}, with {uncovered} and {faults}."
+fn State.export(edit self, folder: DayFolder, export: Export) {
+  notice = exporting.run(export, folder, @screen.app.review.value, @loaded.value)
+  @screen.app.notice = :wrapped(notice)  // It may have a long name or a warning.
 }
 
 // A change is saved in the pass that makes it, so no frame shows it before it's on the disk.
@@ -100,8 +64,7 @@ fn State.show(edit self, folder: DayFolder) {
   view.show(edit @screen)
   is_retry_due = @screen.save_error is not none and ui.every("retry", save_retry_interval)
   if @has_new_changes() or is_retry_due { @save(folder) }
-  if replace(edit @screen.wants_export, false) { @export(folder) }
-  if @screen.wanted_trains_file.take() is some(name) { @export_trains(folder, name) }
+  if @screen.wanted_export.take() is some(export) { @export(folder, export) }
 }
 
 // Takes over the terminal, runs the view until it ends, and then puts the terminal back.

@@ -141,9 +141,9 @@ test "whatever stops an export, the notice says which files are new" (free_bytes
   plan = small_day.plan("101")
   var state = State.new(small_day.files(), plan)
   old_stabling = copy Fs.files.get("day/stabling.csv")
-  state.export(DayFolder.open("day"))
+  state.export(DayFolder.open("day"), :workings_and_stabling)
 
-  notice = state.screen.export_notice else panic("every export has a notice")
+  some(:wrapped(notice)) = state.screen.app.notice else panic("every export has a notice")
   has_workings = Fs.files.get("day/workings.csv") == export_files.workings(plan).bytes
   if has_workings and Fs.files.get("day/stabling.csv") == export_files.stabling(plan).bytes {
     expect notice.starts_with("Wrote workings.csv and stabling.csv")

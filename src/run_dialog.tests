@@ -33,7 +33,7 @@ test "Esc changes nothing, and a letter that's typed in the box isn't a command"
   var desk = desk_on(run_day.plan("101"))
   _ = desk.press("{end}r{down}qe\x1b")
   expect desk.screen.app.changes == 0 and desk.screen.dialog is none
-  expect not desk.session.has_quit() and not desk.screen.wants_export
+  expect not desk.session.has_quit() and desk.screen.wanted_export is none
 }
 
 fn desk_before_901() -> Desk {

@@ -5,6 +5,7 @@ import ./details_view
 import ./entry_dialog { Entry }
 import ./exchange_dialog { Chooser }
 import ./export_dialog { Namer }
+import ./exporting { Export }
 import ./find_dialog { Finder }
 import ./grid_view
 import ./help_dialog
@@ -34,9 +35,7 @@ pub data Screen {
   uncovered_line: Size = 0,
   dialog: Dialog? = none,
   // The view has no files. Main does the saving and exporting, and these are how they talk.
-  wants_export: Bool = false,
-  wanted_trains_file: Text? = none,
-  export_notice: Text? = none,  // This one wraps, since it may have a long name or a warning.
+  wanted_export: Export? = none,
   save_error: Text? = none,
   save_warning: Text? = none,
 }
@@ -44,8 +43,7 @@ pub data Screen {
 // This runs again after every key or timer, so it changes the state only inside a handler.
 pub fn show(edit screen: Screen) {
   ui.intercept_keys(event => {
-    screen.app.notice.clear()  // A notice lasts until the next key.
-    screen.export_notice = none
+    screen.app.notice = none  // A notice lasts until the next key.
     if screen.dialog is not none { return false }
     match event {
       :key(:tab, :plain) => screen.turn_page(1)
@@ -68,7 +66,7 @@ pub fn show(edit screen: Screen) {
   status_line(screen)
   if ui.is_pressed(:char('z')) { screen.app.undo() }
   if ui.is_pressed(:char('Z')) { screen.app.redo() }
-  if ui.is_pressed(:char('e')) { screen.wants_export = true }
+  if ui.is_pressed(:char('e')) { screen.wanted_export = :workings_and_stabling }
   if ui.is_pressed(:char('E')) { screen.dialog = :export(Namer.new()) }
   if ui.is_pressed(:char('?')) { screen.dialog = :help }
   if ui.is_pressed(:char('q')) { ui.quit() }
@@ -113,7 +111,7 @@ fn show_dialog(edit screen: Screen) {
     :exchange(chooser) => chooser.show(edit screen.app)
     :run(chooser) => chooser.show(edit screen.app)
     :find(finder) => finder.show(edit screen.app)
-    :export(namer) => namer.show(edit screen.wanted_trains_file)
+    :export(namer) => namer.show(edit screen.wanted_export)
     :help => help_dialog.show()
   }
 
@@ -144,7 +142,9 @@ fn tally(text: Str, count: Size) {
 }
 
 fn status_line(screen: Screen) {
-  if screen.export_notice is some(notice) { return ui.text(notice, style: styles.warning) }
-  if not screen.app.notice.is_empty() { return ui.label(screen.app.notice, style: styles.warning) }
-  ui.label("{screen.page.keys}  Tab page  e export  ? keys  q quit", style: styles.muted)
+  match screen.app.notice {
+    some(:one_line(text)) => ui.label(text, style: styles.warning)
+    some(:wrapped(text)) => ui.text(text, style: styles.warning)
+    none => ui.label("{screen.page.keys}  Tab page  e export  ? keys  q quit", style: styles.muted)
+  }
 }

@@ -342,7 +342,7 @@ test "whatever the folder's links, an export changes nothing but its own two fil
   before = Name.all.map(name => text_at(name))
   plan = small_day.plan(all_covered)
   var is_refused = false
-  save_exports(DayFolder.open("day"), plan) catch _ { is_refused = true }
+  save_workings_and_stabling(DayFolder.open("day"), plan) catch _ { is_refused = true }
 
   inputs = Name.all.filter(name => not exported.has(name) and name != :other)
   for name in if is_refused { copy Name.all[..] } else { copy inputs } {
