@@ -1,46 +1,25 @@
 // These tests run the real main on a simulated machine, to see what reaches the disk.
 import file_details
-import io
 import system { FakeDisk }
-import extra/tui
 import server/scenarios {
-  HostProcess, becomes_true, power_loss, read_file, set_disk_fault, start_command, write_file,
+  becomes_true, power_loss, read_file, set_disk_fault, start_command, write_file,
 }
 import ./desk as desks { Desk, all_covered, delete, down, right, up }
 import ./links_file
-import ./loading
+import ./machine {
+  Stop, copies_of, links_with_notes, links_with_run, make_link, new_names, open,
+  open_day_with_spare, press, screen, stop_by, trains_with, write_run_day, write_sample,
+  write_small_day, write_with_101_worked, wrote_sat,
+}
 import ./main
 import ./run_day
 import ./saving { Saver }
 import ./small_day
 import ./timetable { Distance }
-import ./timetable_files { Files }
-
-fn screen(app: HostProcess) -> Text {
-  var pane = tui.Pane.new(80, 24, 0)
-  _ = pane.push(app.terminal_output().bytes)
-  pane.frame(0).text()
-}
-
-// Types the keys, and waits for the screen to show the text.
-fn press(app: HostProcess, keys: Str, expected: Str) {
-  app.type_text(keys)
-  expect becomes_true(1s, () => screen(app).contains(expected))
-}
-
-fn write_day() {
-  for (name, text) in small_day.named_files() { write_file("day/{name}", text) }
-}
-
-fn open(expected: Str) -> HostProcess {
-  app = start_command("day", has_terminal: true)
-  press(app, "", expected)
-  app
-}
 
 test "a change that has been shown survives a power cut" with scenarios {
   scenarios.run(main.main, autostart: false, () => {
-    write_day()
+    write_small_day()
     app = open("6 uncovered")
     press(app, "101\r102\r202\r", "3 uncovered")
     press(app, "z", "4 uncovered")
@@ -53,7 +32,7 @@ test "a change that has been shown survives a power cut" with scenarios {
 
 test "a second copy is kept out until the first has quit" with scenarios {
   scenarios.run(main.main, autostart: false, () => {
-    write_day()
+    write_small_day()
     first = open("6 uncovered")
     second = start_command("day", has_terminal: true)
     second.type_text("301\r")
@@ -67,7 +46,7 @@ test "a second copy is kept out until the first has quit" with scenarios {
 
 test "a failed save is shown until a later one works" with scenarios {
   scenarios.run(main.main, autostart: false, () => {
-    write_day()
+    write_small_day()
     app = open("6 uncovered")
     set_disk_fault(:full)
     press(app, "101\r", "5 uncovered")
@@ -79,19 +58,9 @@ test "a failed save is shown until a later one works" with scenarios {
   })
 }
 
-// How many of the machine's files have exactly this text.
-fn copies_of(text: Str) -> Size {
-  var copies: Size = 0
-  scenarios.main_host().edit_disk(disk => {
-    copies = disk.files.count((_, contents) => contents == text.bytes)
-  })
-
-  copies
-}
-
 test "links that were put back while the program runs aren't lost" with scenarios {
   scenarios.run(main.main, autostart: false, () => {
-    write_day()
+    write_small_day()
     app = open("6 uncovered")
     restored = "train,trip\nR2,201\nR2,202\n"
     write_file("day/links.csv", restored)
@@ -103,7 +72,7 @@ test "links that were put back while the program runs aren't lost" with scenario
 
 test "a column of notes in links.csv isn't lost" with scenarios {
   scenarios.run(main.main, autostart: false, () => {
-    write_day()
+    write_small_day()
     with_notes = "train,trip,note\nR2,201,Ladies' special\n"
     write_file("day/links.csv", with_notes)
     press(open("5 uncovered"), "101\r", "4 uncovered")
@@ -130,7 +99,7 @@ test "after any change, the file has the plan or the screen says that it hasn't"
   scenarios.run(main.main, autostart: false, () => {
     // The desk gets the same keys, to say which plan is on the screen.
     var desk = Desk.new(all_covered)
-    write_day()
+    write_small_day()
     write_file("day/links.csv", links_file.text(desk.screen.app.review.plan))
     app = open("0 uncovered")
     for (step, is_disk_full) in steps {
@@ -157,7 +126,7 @@ test "after any change, the file has the plan or the screen says that it hasn't"
 
 table Edit | contents: Text {
   relinked | "train,trip\nR2,201\n"
-  noted    | "train,trip,note\nR1,101,late\n"
+  noted    | links_with_notes
   garbled  | "train,tr"
 }
 
@@ -168,7 +137,7 @@ test "what others write in links.csv stays in the folder, and the screen says if
 ) with scenarios {
   scenarios.run(main.main, autostart: false, () => {
     var desk = Desk.new(all_covered), written = List<Text>()
-    write_day()
+    write_small_day()
     write_file("day/links.csv", links_file.text(desk.screen.app.review.plan))
     app = open("0 uncovered")
     for (change, step, is_disk_full) in steps {
@@ -197,26 +166,12 @@ test "what others write in links.csv stays in the folder, and the screen says if
 
 test "e exports the workings and the stabling" with scenarios {
   scenarios.run(main.main, autostart: false, () => {
-    write_day()
+    write_small_day()
     press(open("6 uncovered"), "101\re", "with 5 uncovered trips and 0 faults.")
     expect read_file("day/workings.csv") == export_files.workings(small_day.plan("101"))
     expect read_file("day/stabling.csv") == export_files.stabling(small_day.plan("101"))
   })
 }
-
-// R1 has worked 101, and is due at TNA.
-fn write_run_day() { write_with_101_worked(run_day.files([7990])) }
-
-fn write_with_101_worked(files: Files) {
-  write_file("day/stations.csv", files.stations)
-  write_file("day/trains.csv", files.trains)
-  write_file("day/trips.csv", files.trips)
-  write_file("day/tomorrow.csv", files.tomorrow)
-  if files.routes is some(routes) { write_file("day/routes.csv", routes) }
-  write_file("day/links.csv", "train,trip\nR1,101\n")
-}
-
-const links_with_run = "train,trip,from,departs,to\nR1,101,,,\nR1,,TNA,22:05,CLA\n"
 
 test "a run is saved and exported, is there after a restart, and goes without a trace"
     with scenarios {
@@ -249,16 +204,6 @@ test "a saved run stops the start if routes.csv has gone, and is left as it is" 
     expect app.wait_for_exit(1s) == 1 and screen(app).contains("links.csv, line 3: the route")
     expect read_file("day/links.csv") == links_with_run
   })
-}
-
-const sample = embed "../sample/"
-
-fn write_sample() {
-  for (name, contents) in sample { write_file("day/{name}", contents) }
-}
-
-fn make_link(name: Str, target: Str) {
-  file_details.make_symlink_below(io.Folder.open_to_edit("day"), name, target)
 }
 
 test "an export file that's a symbolic link stops the whole export" with scenarios {
@@ -437,24 +382,6 @@ test "tomorrow's trains replace a file whose name is only like one of the day's"
   expect io.read_text("day/{name}") == export_files.tomorrows_trains(small_day.plan(""))
 }
 
-fn open_day_with_spare(km: Distance = 7990) -> HostProcess {
-  write_with_101_worked(run_day.files_with_spare([km, 100]))
-  open("0 uncovered")
-}
-
-// The names in the folder, apart from the timetable's and links.csv.
-fn new_names() -> List<Text> {
-  scenarios.main_host()
-    .run_function(() => io.list_names("day"))
-    .filter(name => not loading.input_names.has(name))
-}
-
-const wrote_sat = "Wrote sat.csv, with 0 uncovered trips and 0 faults."
-
-fn trains_with(first_line: Str) -> Text {
-  "train,cars,starts_at,km,due_km,limit_km\n{first_line}\nR2,12,KYN,100.00,8000.00,8600.00\n"
-}
-
 test "E writes just the one file, from any page, and it survives a power cut" with scenarios {
   tabs = each("", "\t", "\t\t")
   scenarios.run(main.main, autostart: false, () => {
@@ -615,9 +542,9 @@ test "whichever way another folder takes the day's name, nothing is written in i
   scenarios.run(main.main, autostart: false, () => {
     host = scenarios.main_host()
     write_run_day()
-    write_file("day/links.csv", Edit.noted.contents)  // The first save will keep a copy of this.
+    write_file("day/links.csv", links_with_notes)  // The first save will keep a copy of this.
     copy_folder("day", "other")
-    write_file("other/links.csv", Edit.garbled.contents)
+    write_file("other/links.csv", "train,tr")
     others = files_in("other")
     if usurper is :by_link {
       host.run_function(() => {
@@ -647,7 +574,7 @@ test "whichever way another folder takes the day's name, nothing is written in i
       expect app.stdout().contains("train,trip")
     } else {
       expect read_file("opened/links.csv") == "train,trip\n"
-      expect read_file("opened/links-replaced-1.csv") == Edit.noted.contents
+      expect read_file("opened/links-replaced-1.csv") == links_with_notes
       expect ["workings", "stabling", "sat"].all(name => read_file("opened/{name}.csv") is not none)
     }
   })
@@ -670,29 +597,18 @@ test "quitting saves a run again, if the earlier links.csv was put back" with sc
 
 type Work = nothing | removal | removal_undone
 type Meddling = left_alone | rewritten | replaced | deleted | made_a_folder
-type Stop = q | ctrl_c | sigterm
 
 fn meddle_with_links(meddling: Meddling) {
   scenarios.main_host().run_function(() => match meddling {
     :left_alone => {}
     :rewritten => io.save("day/links.csv", io.read("day/links.csv"))
-    :replaced => io.save("day/links.csv", Edit.noted.contents)
+    :replaced => io.save("day/links.csv", links_with_notes)
     :deleted => io.remove("day/links.csv")
     :made_a_folder => {
       io.remove("day/links.csv")
       io.make_folders("day/links.csv")
     }
   })
-}
-
-fn stop_by(app: HostProcess, stop: Stop) -> Int {
-  match stop {
-    :q => app.type_text("q")
-    :ctrl_c => app.type_text("\x03")
-    :sigterm => app.signal(:term)
-  }
-
-  app.wait_for_exit(1s) else panic("the program has stopped")
 }
 
 fn disk_changes() -> Int {
@@ -728,7 +644,7 @@ test "however it ends, a changed plan is in links.csv or is printed with the rea
       expect (exit_code == 0) == (stop is :q)
     }
 
-    if meddling is :replaced { expect copies_of(Edit.noted.contents) == 1 }
+    if meddling is :replaced { expect copies_of(links_with_notes) == 1 }
   })
 }
 
@@ -829,7 +745,7 @@ test "on a full screen, the longest notice and the warning can both be read whol
       run_day.files(List.filled(30, Distance(100)), trips.map(trip => trip[..]))
     )
     (app, name) = (open("31 uncovered"), "a".repeat(30))
-    write_file("day/links.csv", Edit.noted.contents)
+    write_file("day/links.csv", links_with_notes)
     write_file("day/tomorrow.csv", "")
     press(app, "{delete}{tabs}E{name}\r", has_changed("tomorrow.csv"))
     expect screen(app).contains("is kept as")
