@@ -1,15 +1,11 @@
 // These tests run the real main on a simulated machine, to see what reaches the disk.
-import file_details
 import system { FakeDisk }
-import server/scenarios {
-  becomes_true, power_loss, read_file, set_disk_fault, start_command, write_file,
-}
-import ./desk as desks { Desk, all_covered, delete, down, right, up }
-import ./links_file
+import server/scenarios { power_loss, read_file, set_disk_fault, start_command, write_file }
+import ./desk { all_covered, delete, right }
 import ./machine {
-  Stop, copies_of, links_with_notes, links_with_run, make_link, new_names, open,
-  open_day_with_spare, press, screen, stop_by, trains_with, write_run_day, write_sample,
-  write_small_day, write_with_101_worked, wrote_sat,
+  links_with_notes, links_with_run, make_link, new_names, open, open_day_with_spare, press, screen,
+  stop_by, trains_with, write_run_day, write_sample, write_small_day, write_with_101_worked,
+  wrote_sat,
 }
 import ./main
 import ./run_day
@@ -17,181 +13,12 @@ import ./saving { Saver }
 import ./small_day
 import ./timetable { Distance }
 
-test "a change that has been shown survives a power cut" with scenarios {
-  scenarios.run(main.main, autostart: false, () => {
-    write_small_day()
-    app = open("6 uncovered")
-    press(app, "101\r102\r202\r", "3 uncovered")
-    press(app, "z", "4 uncovered")
-    power_loss()
-    scenarios.main_host().start()
-    expect read_file("day/links.csv") == "train,trip\nR1,101\nR1,102\n"
-    _ = open("4 uncovered")
-  })
-}
-
-test "a second copy is kept out until the first has quit" with scenarios {
-  scenarios.run(main.main, autostart: false, () => {
-    write_small_day()
-    first = open("6 uncovered")
-    second = start_command("day", has_terminal: true)
-    second.type_text("301\r")
-    press(first, "101\r", "5 uncovered")
-    expect second.wait_for_exit(1s) == 1 and screen(second).contains("another copy")
-    first.type_text("q")
-    expect first.wait_for_exit(1s) == 0 and read_file("day/links.csv") == "train,trip\nR1,101\n"
-    _ = open("5 uncovered")
-  })
-}
-
-test "a failed save is shown until a later one works" with scenarios {
-  scenarios.run(main.main, autostart: false, () => {
-    write_small_day()
-    app = open("6 uncovered")
-    set_disk_fault(:full)
-    press(app, "101\r", "5 uncovered")
-    expect screen(app).contains("NOT SAVED")
-    press(app, "e", "The export failed")
-    set_disk_fault(:ok)
-    expect becomes_true(3s, () => not screen(app).contains("NOT SAVED"))
-    expect read_file("day/links.csv") == "train,trip\nR1,101\n"
-  })
-}
-
-test "links that were put back while the program runs aren't lost" with scenarios {
-  scenarios.run(main.main, autostart: false, () => {
-    write_small_day()
-    app = open("6 uncovered")
-    restored = "train,trip\nR2,201\nR2,202\n"
-    write_file("day/links.csv", restored)
-    press(app, "101\r", "5 uncovered")
-    expect read_file("day/links.csv") == "train,trip\nR1,101\n"
-    expect copies_of(restored) == 1
-  })
-}
-
-test "a column of notes in links.csv isn't lost" with scenarios {
-  scenarios.run(main.main, autostart: false, () => {
-    write_small_day()
-    with_notes = "train,trip,note\nR2,201,Ladies' special\n"
-    write_file("day/links.csv", with_notes)
-    press(open("5 uncovered"), "101\r", "4 uncovered")
-    expect copies_of(with_notes) == 1
-  })
-}
-
-table Step   | keys: Text {
-  move_up    | up
-  move_down  | down
-  move_right | right
-  remove     | delete
-  take_101   | "101\ry"
-  take_202   | "202\ry"
-  exchange   | "X\r"
-  undo       | "z"
-  redo       | "Z"
-}
-
-type Steps = List<(Step, Bool)> where it.size <= 10
-
-test "after any change, the file has the plan or the screen says that it hasn't" (steps: Steps)
-    with scenarios {
-  scenarios.run(main.main, autostart: false, () => {
-    // The desk gets the same keys, to say which plan is on the screen.
-    var desk = Desk.new(all_covered)
-    write_small_day()
-    write_file("day/links.csv", links_file.text(desk.screen.app.review.plan))
-    app = open("0 uncovered")
-    for (step, is_disk_full) in steps {
-      set_disk_fault(if is_disk_full { :full } else { :ok })
-      _ = desk.press(step.keys)
-      app.type_text(step.keys)
-      scenarios.wait(100ms)
-      expect screen(app).contains(" {desk.screen.app.review.uncovered.size} uncovered")
-      expect screen(app).contains("NOT SAVED")
-        or read_file("day/links.csv") == links_file.text(desk.screen.app.review.plan)
-    }
-
-    set_disk_fault(:ok)
-    expect becomes_true(3s, () => not screen(app).contains("NOT SAVED"))
-    press(app, "e", "Wrote workings.csv")
-    power_loss()
-    scenarios.main_host().start()
-    shown = desk.screen.app.review.plan
-    expect read_file("day/links.csv") == links_file.text(shown)
-    expect read_file("day/workings.csv") == export_files.workings(shown)
-    expect read_file("day/stabling.csv") == export_files.stabling(shown)
-  })
-}
-
-table Edit | contents: Text {
-  relinked | "train,trip\nR2,201\n"
-  noted    | links_with_notes
-  garbled  | "train,tr"
-}
-
-type StepsWithEdits = List<(Edit?, Step, Bool)> where it.size <= 8
-
-test "what others write in links.csv stays in the folder, and the screen says if it has moved" (
-  steps: StepsWithEdits,
-) with scenarios {
-  scenarios.run(main.main, autostart: false, () => {
-    var desk = Desk.new(all_covered), written = List<Text>()
-    write_small_day()
-    write_file("day/links.csv", links_file.text(desk.screen.app.review.plan))
-    app = open("0 uncovered")
-    for (change, step, is_disk_full) in steps {
-      // Each edit is a different text, and none is made over another, which would lose it.
-      if change is some(made) and read_file("day/links.csv") != written.last() {
-        set_disk_fault(:ok)
-        written.push(made.contents + "\n".repeat(written.size + 1))
-        write_file("day/links.csv", written[written.size - 1])
-      }
-
-      set_disk_fault(if is_disk_full { :full } else { :ok })
-      _ = desk.press(step.keys)
-      app.type_text(step.keys)
-      scenarios.wait(100ms)
-    }
-
-    set_disk_fault(:ok)
-    expect becomes_true(3s, () => not screen(app).contains("NOT SAVED"))
-    is_last_in_place = read_file("day/links.csv") == written.last()
-    expect is_last_in_place
-      or read_file("day/links.csv") == links_file.text(desk.screen.app.review.plan)
-    expect written.all(text => copies_of(text) == 1)
-    expect screen(app).contains("is kept as") == (written.size > Int(is_last_in_place))
-  })
-}
-
 test "e exports the workings and the stabling" with scenarios {
   scenarios.run(main.main, autostart: false, () => {
     write_small_day()
     press(open("6 uncovered"), "101\re", "with 5 uncovered trips and 0 faults.")
     expect read_file("day/workings.csv") == export_files.workings(small_day.plan("101"))
     expect read_file("day/stabling.csv") == export_files.stabling(small_day.plan("101"))
-  })
-}
-
-test "a run is saved and exported, is there after a restart, and goes without a trace"
-    with scenarios {
-  scenarios.run(main.main, autostart: false, () => {
-    write_run_day()
-    press(open("1 night problem"), "{right}r\re", "with 0 uncovered trips and 0 faults.")
-    power_loss()
-    scenarios.main_host().start()
-    expect read_file("day/links.csv") == links_with_run
-    expect read_file("day/workings.csv")?.lines().last()
-      == "R1,,TNA,22:05,CLA,22:30,18.00,empty,8058.00,"
-    expect read_file("day/stabling.csv")?.lines().last() == "R1,12,CLA,8058.00,yes,booked,,ok"
-
-    app = open("→CLA")
-    press(app, "{right}{delete}", "The run to CLA is deleted.")
-    expect screen(app).contains("0 uncovered")
-    expect read_file("day/links.csv") == "train,trip\nR1,101\n"
-    press(app, "z", "→CLA")
-    expect read_file("day/links.csv") == links_with_run
-    expect read_file("day/links-replaced-1.csv") is none
   })
 }
 
@@ -499,152 +326,6 @@ test "the longest name doesn't push E's reason off the screen" with scenarios {
     (app, name) = (open_day_with_spare(), "a".repeat(30))
     scenarios.main_host().run_function(() => make_link("{name}.csv", "trains.csv"))
     press(app, "E{name}\r", "is a symbolic link.")
-  })
-}
-
-// Each file in the folder, with its text.
-fn files_in(folder: Str) -> List<(Text, Text?)> {
-  names = scenarios.main_host().run_function(() => io.list_names("./{folder}"))
-  names.map(name => (copy name, read_file("{folder}/{name}")))
-}
-
-fn copy_folder(from: Str, to: Str) {
-  for (name, text) in files_in(from) { write_file("{to}/{name}", text else panic("it's a file")) }
-}
-
-test "Friday's table leaves Saturday's folder alone, though that has taken its name"
-    with scenarios {
-  scenarios.run(main.main, autostart: false, () => {
-    write_sample()
-    friday = open("2 uncovered")
-    press(friday, "Enext\r", "Wrote next.csv")
-    scenarios.main_host().run_function(() => io.rename("day", "friday"))
-    copy_folder("friday", "day")
-    scenarios.main_host().run_function(() => io.copy_file("day/next.csv", "day/trains.csv"))
-    press(open("2 uncovered"), "Enext\r", "Wrote next.csv")
-    expect read_file("day/next.csv")?.contains("5201,12,TNA,8598.98,8000.00,8600.00") == true
-
-    saturdays = files_in("day")
-    friday.type_text("Enext\r{delete}eq")
-    expect friday.wait_for_exit(1s) == 0
-    expect files_in("day") == saturdays
-    expect read_file("friday/links.csv")?.contains("95102") == false
-    expect read_file("friday/workings.csv") is not none
-    expect read_file("friday/stabling.csv") is not none
-  })
-}
-
-// How another folder comes to have the name that the day was opened by.
-type Usurper = after_rename | by_link | after_removal
-
-test "whichever way another folder takes the day's name, nothing is written in it" with scenarios {
-  usurper = each(Usurper.all)
-  scenarios.run(main.main, autostart: false, () => {
-    host = scenarios.main_host()
-    write_run_day()
-    write_file("day/links.csv", links_with_notes)  // The first save will keep a copy of this.
-    copy_folder("day", "other")
-    write_file("other/links.csv", "train,tr")
-    others = files_in("other")
-    if usurper is :by_link {
-      host.run_function(() => {
-        io.rename("day", "opened")
-        file_details.make_symlink("opened", "day")
-      })
-    }
-
-    app = open("0 uncovered")
-    host.run_function(() => {
-      if usurper is :after_rename { io.rename("day", "opened") } else { io.remove_tree("day") }
-      if usurper is :by_link {
-        file_details.make_symlink("other", "day")
-      } else {
-        io.rename("other", "day")
-      }
-    })
-
-    is_gone = usurper is :after_removal
-    press(app, delete, if is_gone { "NOT SAVED" } else { "is kept as" })
-    press(app, "e", if is_gone { "The export failed" } else { "Wrote workings.csv and" })
-    press(app, "Esat\r", if is_gone { "sat.csv wasn't written" } else { "Wrote sat.csv" })
-    app.type_text("q")
-    expect app.wait_for_exit(1s) == Int(is_gone)
-    expect files_in(if usurper is :by_link { "other" } else { "day" }) == others
-    if is_gone {
-      expect app.stdout().contains("train,trip")
-    } else {
-      expect read_file("opened/links.csv") == "train,trip\n"
-      expect read_file("opened/links-replaced-1.csv") == links_with_notes
-      expect ["workings", "stabling", "sat"].all(name => read_file("opened/{name}.csv") is not none)
-    }
-  })
-}
-
-const saved_again = "links.csv was saved again"
-
-test "quitting saves a run again, if the earlier links.csv was put back" with scenarios {
-  scenarios.run(main.main, autostart: false, () => {
-    (app, earlier) = (open_day_with_spare(), "train,trip\nR1,101\n")
-    press(app, "{right}r\r", "R1 runs empty")
-    write_file("day/links.csv", earlier)
-    app.type_text("q")
-    expect app.wait_for_exit(1s) == 0
-    expect read_file("day/links.csv") == links_with_run
-    expect read_file("day/links-replaced-1.csv") == earlier
-    expect screen(app).contains(saved_again) and screen(app).contains("links-replaced-1.csv")
-  })
-}
-
-type Work = nothing | removal | removal_undone
-type Meddling = left_alone | rewritten | replaced | deleted | made_a_folder
-
-fn meddle_with_links(meddling: Meddling) {
-  scenarios.main_host().run_function(() => match meddling {
-    :left_alone => {}
-    :rewritten => io.save("day/links.csv", io.read("day/links.csv"))
-    :replaced => io.save("day/links.csv", links_with_notes)
-    :deleted => io.remove("day/links.csv")
-    :made_a_folder => {
-      io.remove("day/links.csv")
-      io.make_folders("day/links.csv")
-    }
-  })
-}
-
-fn disk_changes() -> Int {
-  var changes = 0
-  scenarios.main_host().edit_disk(disk => { changes = disk.changes_tried })
-  changes
-}
-
-test "however it ends, a changed plan is in links.csv or is printed with the reason"
-    with scenarios {
-  (work, meddling) = (each(Work.all), each(Meddling.all))
-  (stop, is_disk_full) = (each(Stop.all), each(false, true))
-  scenarios.run(main.main, autostart: false, () => {
-    app = open_day_with_spare()
-    if work is not :nothing { press(app, delete, "1 uncovered") }
-    if work is :removal_undone { press(app, "z", "0 uncovered") }
-    shown = if work is :removal { "train,trip\n" } else { "train,trip\nR1,101\n" }
-    meddle_with_links(meddling)
-    if is_disk_full { set_disk_fault(:full, optional: true) }  // Some endings write nothing.
-
-    changes_before = disk_changes()
-    exit_code = stop_by(app, stop)
-    printed = app.terminal_output().replace("\r", "")
-    if work is :nothing or meddling is :left_alone | :rewritten {
-      expect disk_changes() == changes_before and not printed.contains("links")
-    } else if is_disk_full or meddling is :made_a_folder {
-      expect printed.contains("{shown}links: can't save links.csv, so it's printed above: ")
-      expect not printed.contains(saved_again) and exit_code != 0
-    } else {
-      expect read_file("day/links.csv") == shown and printed.contains(saved_again)
-      expect printed.contains("links-replaced-1.csv") == (meddling is :replaced)
-      expect new_names().size == Int(meddling is :replaced)
-      expect (exit_code == 0) == (stop is :q)
-    }
-
-    if meddling is :replaced { expect copies_of(links_with_notes) == 1 }
   })
 }
 

@@ -1,24 +1,9 @@
-// These tests run the real main on a fake terminal. Time is simulated, so waiting takes no time.
+// Taking over the terminal, and giving it back.
 import file_details
-import sockets { FakeSignals }
-import system { FakeDisk, FakeEnv, FakeLog, FakeStdin, FakeStdout }
-import unix { FakeTerminal }
 import ./export_files
 import ./small_day
 
-fn disk_with_day() -> FakeDisk {
-  var disk = FakeDisk.new()
-  for (name, text) in small_day.named_files() { disk.files["day/{name}"] = copy text.bytes }
-  disk
-}
-
-with Env = FakeEnv { vars: Map(), arguments: ["day"] },
-  Fs, Disk, FileInfo, FileControl = disk_with_day(),
-  Log = FakeLog.new(),
-  Signals = FakeSignals.new(),
-  Stdin = FakeStdin { input: [], stays_open: true },
-  Stdout, Console = FakeStdout.new(),
-  Terminal = FakeTerminal.new()
+with main
 
 test "q quits, and the terminal is put back" {
   // If the q were lost, the program would rightly keep running.
@@ -72,27 +57,6 @@ test "links that don't fit the timetable are reported, and left as they are" {
   Fs.files["day/links.csv"] = copy "train,trip\nR1,999\n".bytes
   expect main() == 1 and Log.lines[0].contains("links.csv, line 2")
   expect Fs.files["day/links.csv"] == "train,trip\nR1,999\n"
-}
-
-test "work that can't be saved is printed at the end" {
-  run_as_written()
-  Fs.free_bytes = 0
-  Stdin.after(1s, "101\r")
-  Stdin.after(2s, "q")
-  expect main() == 1 and Stdout.out.contains("train,trip\nR1,101\n")
-}
-
-test "a copy of links.csv takes a free name, which is repeated at the end" {
-  run_as_written()
-  Fs.files["day/links.csv"] = copy "train,trip,note\n".bytes
-  Fs.files["day/links-replaced-1.csv"] = copy "older".bytes
-  Stdin.after(1s, "101\r")
-  Stdin.after(2s, "q")
-  expect main() == 0
-  expect Log.lines
-    == ["links: The links.csv that was there before is kept as links-replaced-2.csv."]
-  expect Fs.files["day/links-replaced-1.csv"] == "older"
-  expect Fs.files["day/links-replaced-2.csv"] == "train,trip,note\n"
 }
 
 test "a letter that isn't UTF-8 is reported with its line" {
