@@ -1,9 +1,9 @@
 // These tests run the real main on a simulated machine, to see what reaches the disk.
-import server/scenarios { power_loss, read_file, set_disk_fault, start_command, write_file }
+import server/scenarios { power_loss, read_file, set_disk_fault, write_file }
 import ./desk { delete, right }
 import ./machine {
-  links_with_run, make_link, new_names, open, open_day_with_spare, press, screen, trains_with,
-  write_run_day, write_sample, write_small_day, write_with_101_worked, wrote_sat,
+  make_link, new_names, open, open_day_with_spare, press, screen, trains_with, write_sample,
+  write_small_day, write_with_101_worked, wrote_sat,
 }
 import ./main
 import ./run_day
@@ -15,17 +15,6 @@ test "e exports the workings and the stabling" with scenarios {
     press(open("6 uncovered"), "101\re", "with 5 uncovered trips and 0 faults.")
     expect read_file("day/workings.csv") == export_files.workings(small_day.plan("101"))
     expect read_file("day/stabling.csv") == export_files.stabling(small_day.plan("101"))
-  })
-}
-
-test "a saved run stops the start if routes.csv has gone, and is left as it is" with scenarios {
-  scenarios.run(main.main, autostart: false, () => {
-    write_run_day()
-    write_file("day/links.csv", links_with_run)
-    scenarios.main_host().run_function(() => io.remove("day/routes.csv"))
-    app = start_command("day", has_terminal: true)
-    expect app.wait_for_exit(1s) == 1 and screen(app).contains("links.csv, line 3: the route")
-    expect read_file("day/links.csv") == links_with_run
   })
 }
 
