@@ -1,36 +1,16 @@
-// These tests run the real main on a simulated machine, to see what reaches the disk.
+// `E`: when it writes its file, and what it says. The names that it takes are tested in
+// export_dialog.tests and export_guards.tests.
+import io
+import system
 import server/scenarios { power_loss, read_file, set_disk_fault, write_file }
 import ./desk { delete, right }
 import ./machine {
-  make_link, new_names, open, open_day_with_spare, press, screen, trains_with, write_sample,
-  write_small_day, write_with_101_worked, wrote_sat,
+  make_link, new_names, open, open_day_with_spare, press, screen, trains_with,
+  write_with_101_worked, wrote_sat,
 }
 import ./main
 import ./run_day
-import ./small_day
-
-test "e exports the workings and the stabling" with scenarios {
-  scenarios.run(main.main, autostart: false, () => {
-    write_small_day()
-    press(open("6 uncovered"), "101\re", "with 5 uncovered trips and 0 faults.")
-    expect read_file("day/workings.csv") == export_files.workings(small_day.plan("101"))
-    expect read_file("day/stabling.csv") == export_files.stabling(small_day.plan("101"))
-  })
-}
-
-test "an export that fails halfway says which file it wrote" with scenarios {
-  scenarios.run(main.main, autostart: false, () => {
-    write_sample()
-    plan = scenarios.main_host().run_function(() => {
-      folder = DayFolder.open("day")
-      loading.read_plan(folder, loading.read_timetable(folder))
-    })
-
-    scenarios.main_host().run_function(() => io.make_folders("day/stabling.csv"))
-    press(open("2 uncovered"), "e", "Wrote workings.csv, but not stabling.csv: it's a folder")
-    expect read_file("day/workings.csv") == export_files.workings(plan)
-  })
-}
+import ./timetable_files { Files }
 
 test "E writes just the one file, from any page, and it survives a power cut" with scenarios {
   tabs = each("", "\t", "\t\t")
