@@ -3,7 +3,7 @@
 import extra/term_ui as ui
 import ./app { App }
 import ./checks
-import ./exchange
+import ./exchange_offers { Offer }
 import ./plan { Cell, Plan }
 import ./preview { Preview }
 import ./styles
@@ -12,9 +12,7 @@ import ./wording
 
 const shown_offers = 5
 
-type Offer { own: Cell, other: Cell, problems_after: Size }
-
-pub type Chooser {
+pub type ExchangeChooser {
   title: Text,
   offers: List<Offer>,
   refusals: List<Text>,
@@ -23,50 +21,44 @@ pub type Chooser {
 }
 
 // The exchanges at the stop before the cursor's trip.
-pub fn Chooser.at_cursor(app: App) -> Chooser {
+pub fn ExchangeChooser.at_cursor(app: App) -> ExchangeChooser {
   plan = app.review.plan
   train = plan.day.trains[app.cursor.train]
-  station = copy checks.station_after(train, plan.trips_of(app.cursor.train)[..app.cursor.column])
+  station = plan.station_at(app.cursor)
   refusals = app.meetings.refused.map(((other, obstacle)) => {
     reason = wording.fault(obstacle.train, obstacle.trip, obstacle.fault)
     "Not with {plan.day.trains[other.train].name}: {reason}"
   })
 
-  Chooser.new(plan, "Exchange {train.name} at {station}", [app.cursor], refusals)
+  ExchangeChooser.new(plan, "Exchange {train.name} at {station}", [app.cursor], refusals)
 }
 
 // The exchanges at all of the train's stops.
-pub fn Chooser.along_row(app: App) -> Chooser {
+pub fn ExchangeChooser.along_row(app: App) -> ExchangeChooser {
   (plan, train) = (app.review.plan, app.cursor.train)
   cells = List.filled_by(plan.rows[train].size + 1, column => Cell { train, column })
-  Chooser.new(plan, "Exchange {plan.day.trains[train].name} at any stop", cells, [])
+  ExchangeChooser.new(plan, "Exchange {plan.day.trains[train].name} at any stop", cells, [])
 }
 
-fn Chooser.new(plan: Plan, title: Str, cells: [Cell], take refusals: List<Text>) -> Chooser {
-  var offers = List<Offer>()
-  for own in cells {
-    for other in exchange.meetings(plan, own).offers {
-      offers.push(Offer { own, other, problems_after: preview_of(plan, own, other).problems.size })
-    }
-  }
-
-  offers.sort_by(offer => offer.problems_after)
-  var chooser = Chooser { title, offers, refusals }
+fn ExchangeChooser.new(
+  plan: Plan,
+  title: Str,
+  cells: [Cell],
+  take refusals: List<Text>,
+) -> ExchangeChooser {
+  offers = exchange_offers.at_cells(plan, cells)
+  var chooser = ExchangeChooser { title, offers, refusals }
   if not chooser.offers.is_empty() { chooser.select(plan, 0) }
   chooser
 }
 
-fn preview_of(plan: Plan, own: Cell, other: Cell) -> Preview {
-  Preview.new(exchange.make(plan, own, other) else panic("it was offered"))
-}
-
-fn Chooser.select(edit self, plan: Plan, at: Size) {
+fn ExchangeChooser.select(edit self, plan: Plan, at: Size) {
   @selected = at
-  @preview = Frozen.of(preview_of(plan, @offers[at].own, @offers[at].other))
+  @preview = Frozen.of(exchange_offers.preview_of(plan, @offers[at].own, @offers[at].other))
 }
 
 // Returns whether the dialog is finished.
-pub fn Chooser.show(edit self, edit app: App) -> Bool {
+pub fn ExchangeChooser.show(edit self, edit app: App) -> Bool {
   var is_done = false
 
   // The height is fixed, so that the offers don't jump as the preview changes.
@@ -87,7 +79,7 @@ pub fn Chooser.show(edit self, edit app: App) -> Bool {
   is_done
 }
 
-fn Chooser.show_offers(edit self, app: App) {
+fn ExchangeChooser.show_offers(edit self, app: App) {
   selected = ui.list("offers", @offers.size, @selected, height: :at_most(shown_offers), at => {
     ui.text(describe(app, @offers[at]))
   })
@@ -95,7 +87,7 @@ fn Chooser.show_offers(edit self, app: App) {
   if selected != @selected { @select(app.review.plan, selected) }
 }
 
-fn Chooser.show_details(self, app: App) {
+fn ExchangeChooser.show_details(self, app: App) {
   preview.scroll("details {@selected}", () => {
     if @preview is some(after) {
       show_preview(app, @offers[@selected], after.value)
@@ -109,8 +101,7 @@ fn Chooser.show_details(self, app: App) {
 // Two trains may meet many times at one station, so an offer names the trips at which it's made.
 fn describe(app: App, offer: Offer) -> Text {
   plan = app.review.plan
-  trips = plan.trips_of(offer.own.train)
-  station = checks.station_after(plan.day.trains[offer.own.train], trips[..offer.own.column])
+  station = plan.station_at(offer.own)
   "With {plan.day.trains[offer.other.train].name} at {station.pad_end(4)}"
     + "  give {trip_at(plan, offer.own).pad_end(11)}  take {trip_at(plan, offer.other).pad_end(11)}"
     + "  problems {app.review.problems.size} → {offer.problems_after}"

@@ -1,5 +1,6 @@
 // Which train works which trips and empty runs. Trains and trips are known by their positions in
 // the timetable.
+import ./checks
 import ./timetable { Duty, Run, Station, Timetable, Trip }
 
 // There's a row for each train, with its duties in order of departure. A run exists only in its
@@ -56,6 +57,13 @@ pub fn Plan.trips_of(self, train: Size) -> List<Trip> {
   claim timetable.are_in_order(result)
 
   @rows[train].map(duty => @day.trip_of(duty))
+}
+
+// Where the train stands just before this cell.
+pub fn Plan.station_at(self, cell: Cell) -> Text {
+  require @has_cell(cell)
+
+  checks.station_after(@day.trains[cell.train], @trips_of(cell.train)[..cell.column])
 }
 
 pub fn Plan.cell_of(self, trip: Size) -> Cell? {

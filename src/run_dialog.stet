@@ -33,14 +33,9 @@ pub fn RunChooser.new(app: App, scope: Scope) -> RunChooser {
 fn RunChooser.title(self, app: App) -> Text {
   train = app.review.plan.day.trains[app.cursor.train]
   match @scope {
-    :cursor => "Run {train.name} empty from {cursor_station(app)}"
+    :cursor => "Run {train.name} empty from {app.review.plan.station_at(app.cursor)}"
     :fleet => "Run any train empty at the end of its day"
   }
-}
-
-fn cursor_station(app: App) -> Text {
-  (plan, cell) = (app.review.plan, app.cursor)
-  checks.station_after(plan.day.trains[cell.train], plan.trips_of(cell.train)[..cell.column])
 }
 
 // This is none while what's typed isn't a time.
@@ -116,7 +111,10 @@ fn RunChooser.why_no_offers(self, app: App) -> Text {
 
   if @not_before() is none { return "That isn't a time from 00:00 to 47:59." }
   if @scope is :fleet { return "No run would leave fewer problems." }
-  if @refusals.is_empty() { return "There are no routes from {cursor_station(app)}." }
+  if @refusals.is_empty() {
+    return "There are no routes from {app.review.plan.station_at(app.cursor)}."
+  }
+
   "No run fits here."
 }
 

@@ -3,7 +3,7 @@ import extra/term_ui as ui
 import ./app { App }
 import ./details_view
 import ./entry_dialog { Entry }
-import ./exchange_dialog { Chooser }
+import ./exchange_dialog { ExchangeChooser }
 import ./export_dialog { Namer }
 import ./exporting { Export }
 import ./find_dialog { Finder }
@@ -16,7 +16,7 @@ import ./uncovered_view
 
 pub type Dialog =
   | entry(Entry)
-  | exchange(Chooser)
+  | exchange(ExchangeChooser)
   | run(RunChooser)
   | find(Finder)
   | export(Namer)
@@ -81,8 +81,14 @@ fn workings(edit screen: Screen) {
   grid_view.show(edit screen.app)
   details_view.show(screen.app)
 
-  if ui.is_pressed(:char('x')) { screen.dialog = :exchange(Chooser.at_cursor(screen.app)) }
-  if ui.is_pressed(:char('X')) { screen.dialog = :exchange(Chooser.along_row(screen.app)) }
+  if ui.is_pressed(:char('x')) {
+    screen.dialog = :exchange(ExchangeChooser.at_cursor(screen.app))
+  }
+
+  if ui.is_pressed(:char('X')) {
+    screen.dialog = :exchange(ExchangeChooser.along_row(screen.app))
+  }
+
   if ui.is_pressed(:char('r')) { screen.dialog = :run(RunChooser.new(screen.app, :cursor)) }
   if ui.is_pressed(:char('R')) { screen.dialog = :run(RunChooser.new(screen.app, :fleet)) }
   if ui.is_pressed(:char('/')) { screen.dialog = :find(Finder.new()) }
