@@ -1,7 +1,7 @@
 import ./desk as desks { Desk, all_covered, dialog_lines, down, end, page_down, right }
 import ./drawn_day { DrawnDay }
+import ./offer_list { shown_offers }
 import ./plain_day
-import ./review
 import ./run_day
 import ./small_day
 import ./timetable_files { Files }
@@ -158,7 +158,7 @@ test "offers to hand over to one spare train at different stops can be told apar
 }
 
 // The first trip that a train has in one plan and not in the other.
-fn first_only_in(one: plan.Plan, other: plan.Plan, train: Size) -> Text {
+fn first_only_in(one: Plan, other: Plan, train: Size) -> Text {
   duty = one.rows[train].first_where(own => not other.rows[train].has(own)) else return "nothing"
   trip = one.day.trip_of(duty)
   "{wording.label(trip)} {clock(trip.departs)}"
@@ -199,7 +199,7 @@ test "the preview shows a gap or a short turn that would change trains" {
 }
 
 // The faults that a train has on trips that it didn't have before.
-fn faults_taken_over(before: plan.Plan, after: review.Review, train: Size) -> List<Text> {
+fn faults_taken_over(before: Plan, after: Review, train: Size) -> List<Text> {
   var found = List<Text>()
   for column, duty in after.plan.rows[train] {
     if before.rows[train].has(duty) { continue }

@@ -1,10 +1,14 @@
 // Compares exchanges by the night problems that each would leave.
 import ./exchange
 import ./plan { Cell, Plan }
-import ./preview { Preview }
+import ./preview { Change, Preview }
 
 // The count is that of the whole plan.
 pub data Offer { own: Cell, other: Cell, problems_after: Size }
+
+pub Offer is Change {
+  fn preview(self, plan: Plan) -> Preview { preview_of(plan, @own, @other) }
+}
 
 // The exchanges at these cells, with the best first.
 pub fn at_cells(plan: Plan, cells: [Cell]) -> List<Offer> {
@@ -19,6 +23,6 @@ pub fn at_cells(plan: Plan, cells: [Cell]) -> List<Offer> {
   offers
 }
 
-pub fn preview_of(plan: Plan, own: Cell, other: Cell) -> Preview {
+fn preview_of(plan: Plan, own: Cell, other: Cell) -> Preview {
   Preview.new(exchange.make(plan, own, other) else panic("it was offered"))
 }

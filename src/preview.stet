@@ -6,7 +6,8 @@ import ./review { Review }
 import ./styles
 import ./wording
 
-const max_scroll_rows = 4
+// An exchange or a run that's on offer.
+pub trait Change { preview(self, plan: Plan) -> Preview }
 
 // The plan and the night as they would be after the change.
 pub data Preview { plan: Plan, night: Night, problems: List<Problem> }
@@ -40,24 +41,4 @@ pub fn Preview.show_problems(self, before: Review) {
   if had == has {
     ui.text("It solves no problem tonight, and causes none.", style: styles.muted)
   }
-}
-
-// A preview and the refusals can be of any length, so they wrap, and PgUp and PgDn scroll them.
-// Under a new name, they start at the top.
-pub fn scroll(name: Str, lines: fn()) {
-  // With the default height, a short terminal would leave this no row at all.
-  ui.with_size(height: :auto, (_, rows_in_view) => {
-    step = min(rows_in_view, max_scroll_rows)
-    ui.intercept_keys(event => {
-      match event {
-        :key(:page_up, :plain) => ui.scroll_by(name, -step)
-        :key(:page_down, :plain) => ui.scroll_by(name, step)
-        else => return false
-      }
-
-      true
-    })
-
-    ui.scroll(name, takes_focus: false, lines)
-  })
 }

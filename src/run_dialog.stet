@@ -4,6 +4,7 @@ import extra/term_ui as ui
 import ./app { App }
 import ./checks
 import ./empty_runs { Refusal }
+import ./offer_list { OfferList }
 import ./preview { Preview }
 import ./review { Review }
 import ./run_offers { Offer }
@@ -11,23 +12,12 @@ import ./styles
 import ./timetable { Route, Time, Train, clock, km_text }
 import ./wording
 
-const shown_offers = 5
-
 pub type Scope = cursor | fleet
 
-pub type RunChooser {
-  scope: Scope,
-  typed: Text = "",
-  offers: List<Offer> = [],
-  refusals: List<Text> = [],
-  selected: Size = 0,
-  preview: Frozen<Preview>? = none,
-}
+pub type RunChooser { scope: Scope, list: OfferList<Offer>, typed: Text = "" }
 
 pub fn RunChooser.new(app: App, scope: Scope) -> RunChooser {
-  var chooser = RunChooser { scope }
-  chooser.list_offers(app)
-  chooser
+  RunChooser { scope, list: list_offers(app, scope, not_before: 0) }
 }
 
 fn RunChooser.title(self, app: App) -> Text {
@@ -43,24 +33,22 @@ fn RunChooser.not_before(self) -> Time? {
   if @typed.is_blank() { 0 } else { timetable.parse_time(@typed.trim()) }
 }
 
-fn RunChooser.list_offers(edit self, app: App) {
-  (@offers, @refusals, @selected, @preview) = ([], [], 0, none)
-  not_before = @not_before() else return
-  match @scope {
-    :cursor => @list_at_cursor(app, not_before)
-    :fleet => @offers = run_offers.for_fleet(app.review.value, not_before)
+fn list_offers(app: App, scope: Scope, not_before: Time?) -> OfferList<Offer> {
+  time = not_before else return OfferList<Offer>.new(app.review.plan, [])
+  match scope {
+    :cursor => list_at_cursor(app, time)
+    :fleet => OfferList.new(app.review.plan, run_offers.for_fleet(app.review.value, time))
   }
-
-  if not @offers.is_empty() { @select(app, 0) }
 }
 
-fn RunChooser.list_at_cursor(edit self, app: App, not_before: Time) {
+fn list_at_cursor(app: App, not_before: Time) -> OfferList<Offer> {
   plan = app.review.plan
   found = empty_runs.choices(plan, app.cursor, not_before)
-  @offers = run_offers.at_cell(app.review.value, app.cursor, found.offers)
-  @refusals = found.refused.map(((route, refusal)) => {
+  refusals = found.refused.map(((route, refusal)) => {
     explain(plan.day.trains[app.cursor.train], plan.day.routes[route], refusal)
   })
+
+  OfferList.new(plan, run_offers.at_cell(app.review.value, app.cursor, found.offers), refusals)
 }
 
 fn explain(train: Train, route: Route, refusal: Refusal) -> Text {
@@ -75,11 +63,6 @@ fn explain(train: Train, route: Route, refusal: Refusal) -> Text {
   "Not to {route.to}: {reason}"
 }
 
-fn RunChooser.select(edit self, app: App, at: Size) {
-  @selected = at
-  @preview = Frozen.of(run_offers.preview_of(app.review.plan, @offers[at].cell, @offers[at].run))
-}
-
 // Returns whether the dialog is finished.
 pub fn RunChooser.show(edit self, edit app: App) -> Bool {
   var is_done = false
@@ -88,15 +71,20 @@ pub fn RunChooser.show(edit self, edit app: App) -> Bool {
   ui.dialog("run", @title(app), width: :fixed(80), height: :fixed(20), () => {
     before = copy @typed
     is_submitted = ui.text_input("time", edit @typed, placeholder: "Not before, such as 22:30")
-    if @typed != before { @list_offers(app) }
-    if @offers.is_empty() { ui.text(@why_no_offers(app)) } else { @show_offers(app) }
-    ui.separator()
-    @show_details(app.review.value)
-    keys = if @offers.is_empty() { "Esc close" } else { "Enter run  ↑↓ pick  Esc cancel" }
-    ui.label("{keys}  PgUp PgDn scroll", style: styles.muted)
+    if @typed != before { @list = list_offers(app, @scope, @not_before()) }
+
+    review = app.review.value
+    if @list.is_empty() {
+      ui.text(@why_no_offers(app))
+    } else {
+      @list.show_offers(review.plan, takes_focus: false, offer => describe(review, offer))
+    }
+
+    @list.show_details(@typed, (offer, after) => show_preview(review, offer, after))
+    @list.show_keys("run")
     if ui.is_pressed(:escape) { is_done = true }
     if is_submitted and @not_before() is not none {
-      if @offers.get(@selected) is some(offer) { app.add_run(offer.cell, offer.run) }
+      if @list.selected_offer() is some(offer) { app.add_run(offer.cell, offer.run) }
       is_done = true
     }
   })
@@ -111,20 +99,11 @@ fn RunChooser.why_no_offers(self, app: App) -> Text {
 
   if @not_before() is none { return "That isn't a time from 00:00 to 47:59." }
   if @scope is :fleet { return "No run would leave fewer problems." }
-  if @refusals.is_empty() {
+  if @list.refusals.is_empty() {
     return "There are no routes from {app.review.plan.station_at(app.cursor)}."
   }
 
   "No run fits here."
-}
-
-fn RunChooser.show_offers(edit self, app: App) {
-  height: ui.Length = :at_most(shown_offers)
-  selected = ui.list("offers", @offers.size, @selected, takes_focus: false, height: height, at => {
-    ui.text(describe(app.review.value, @offers[at]))
-  })
-
-  if selected != @selected { @select(app, selected) }
 }
 
 fn describe(review: Review, offer: Offer) -> Text {
@@ -135,17 +114,10 @@ fn describe(review: Review, offer: Offer) -> Text {
     + "  problems {review.problems.size} → {offer.problems_after}"
 }
 
-fn RunChooser.show_details(self, review: Review) {
-  preview.scroll("details {@selected} {@typed}", () => {
-    if @preview is some(after) {
-      show_nights(review, @offers[@selected].cell.train, after.value)
-      show_new_faults(review, @offers[@selected], after.value)
-      after.show_problems(review)
-      if not @refusals.is_empty() { ui.separator() }
-    }
-
-    for refusal in @refusals { ui.text(refusal, style: styles.muted) }
-  })
+fn show_preview(before: Review, offer: Offer, after: Preview) {
+  show_nights(before, offer.cell.train, after)
+  show_new_faults(before, offer, after)
+  after.show_problems(before)
 }
 
 // A run can also win or lose another train its siding, inspection or first departure.

@@ -3,12 +3,16 @@ import ./checks
 import ./empty_runs
 import ./night
 import ./plan { Cell, Plan }
-import ./preview { Preview }
+import ./preview { Change, Preview }
 import ./review { Review }
 import ./timetable { Run, Time }
 
 // The counts are those of the whole plan.
 pub data Offer { cell: Cell, run: Run, faults_after: Size, problems_after: Size }
+
+pub Offer is Change {
+  fn preview(self, plan: Plan) -> Preview { preview_of(plan, @cell, @run) }
+}
 
 // These runs from one cell, with the best first.
 pub fn at_cell(review: Review, cell: Cell, runs: [Run]) -> List<Offer> {
@@ -62,7 +66,7 @@ fn weigh(review: Review, cell: Cell, run: Run) -> Offer {
   Offer { cell, run, faults_after, problems_after: after.problems.size }
 }
 
-pub fn preview_of(plan: Plan, cell: Cell, run: Run) -> Preview {
+fn preview_of(plan: Plan, cell: Cell, run: Run) -> Preview {
   Preview.new(empty_runs.make(plan, cell, run) else panic("it was offered"))
 }
 
