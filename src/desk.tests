@@ -5,6 +5,7 @@ import ./app { App }
 import ./plan { Plan }
 import ./small_day
 import ./view { Screen }
+import ./wording
 
 pub const up = "\x1b[A"
 pub const down = "\x1b[B"
@@ -41,10 +42,44 @@ pub fn Desk.press(edit self, keys: Str) -> Text {
 
 pub fn Desk.rows(self) -> Text { small_day.rows_text(@screen.app.review.plan) }
 
+pub fn Desk.problem_texts(self) -> List<Text> {
+  review = @screen.app.review
+  review.problems.map(problem => wording.problem(review.plan.day.value, review.night, problem))
+}
+
 // The lines in the dialog that's on the screen, without its borders.
 pub fn dialog_lines(screen: Str) -> List<Text> {
   screen.replace("┃", "│").lines().filter_map(line => {
     (_, inside) = line.cut_text("│")
     copy (try inside).cut_text("│").0.trim()
   })
+}
+
+// The lines between the dialog's offers and its keys, which the shortest terminals leave out.
+fn scrolled_lines(screen: Str) -> List<Text> {
+  lines = dialog_lines(screen)
+  separator = lines.find_where(line => line.starts_with("──")) else panic("the dialog is open")
+  keys = lines.find_where(line => line.contains("PgUp PgDn")) else lines.size
+  copy lines[separator + 1..keys]
+}
+
+// A page can look like the one before it, since a train may be refused in the same words at each of
+// its stops. A drawn day's train has at most 13, so this many repeats can only be the end.
+const max_repeats = 14
+
+// The pages of the open dialog's details, as this key is pressed until it has no effect.
+pub fn Desk.pages(edit self, key: Str = page_down) -> List<List<Text>> {
+  var seen = List.filled(1, scrolled_lines(@press(""))), repeats = 0
+  while repeats < max_repeats {
+    page = scrolled_lines(@press(key))
+    repeats = if page == seen.last() { repeats + 1 } else { 0 }
+    if repeats == 0 { seen.push(page) }
+  }
+
+  seen
+}
+
+// Each different line on those pages, in the order in which they're seen.
+pub fn Desk.paged_lines(edit self, key: Str = page_down) -> List<Text> {
+  Set.of(@pages(key).flat_map(page => copy page)).keys()
 }

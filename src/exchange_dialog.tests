@@ -1,4 +1,4 @@
-import ./desk as desks { Desk, all_covered, dialog_lines, down, end, page_down, right }
+import ./desk as desks { Desk, all_covered, dialog_lines, down, end, right }
 import ./drawn_day { DrawnDay }
 import ./offer_list { shown_offers }
 import ./plain_day
@@ -109,11 +109,6 @@ test "a long station name doesn't hide the outcome" {
   expect screen.contains("Sidings · 986.2 km · inspection missed · 201 at 05:30")
 }
 
-fn problem_texts(desk: Desk) -> List<Text> {
-  review = desk.screen.app.review
-  review.problems.map(problem => wording.problem(review.plan.day.value, review.night, problem))
-}
-
 test "all that an exchange causes or solves, and every refusal, can be read before Enter" (
   drawn: DrawnDay,
   is_small: Bool,
@@ -121,23 +116,15 @@ test "all that an exchange causes or solves, and every refusal, can be read befo
   plan = drawn.plan()
   for train in 0..plan.rows.size {
     var desk = Desk.on(plan, if is_small { (44, 18) } else { (80, 24) })
-    var seen = unwrapped(desk.press("{down.repeat(train)}x"))
-
-    // A train may be refused in the same words at several stops, so a page can look like the last.
-    var repeats = 0
-    while repeats <= desk.screen.app.meetings.refused.size {
-      page = unwrapped(desk.press(page_down))
-      repeats = if seen.ends_with(page) { repeats + 1 } else { 0 }
-      if repeats == 0 { seen.add(page) }
-    }
-
+    _ = desk.press("{down.repeat(train)}x")
+    seen = desk.pages().map(page => page.join(" ")).join("\n")
     for (_, obstacle) in desk.screen.app.meetings.refused {
       expect seen.contains(wording.fault(obstacle.train, obstacle.trip, obstacle.fault))
     }
 
-    had = problem_texts(desk)
+    had = desk.problem_texts()
     _ = desk.press("\r")
-    has = problem_texts(desk)
+    has = desk.problem_texts()
     for problem in had + has {
       expect seen.contains("Causes: {problem}") == not had.has(problem)
       expect seen.contains("Solves: {problem}") == not has.has(problem)
@@ -211,23 +198,13 @@ fn faults_taken_over(before: Plan, after: Review, train: Size) -> List<Text> {
   found
 }
 
-// The lines of the dialog that scroll.
-fn preview_page(screen: Str) -> List<Text> {
-  lines = dialog_lines(screen)
-  separator = lines.find_where(line => line.starts_with("──")) else panic("the dialog is open")
-  keys = lines.find_where(line => line.contains("PgUp PgDn")) else panic("the dialog is open")
-  copy lines[separator + 1..keys]
-}
-
-// Pages through the preview that these keys open. Two runs may have a fault in the same words, so
-// the pages are joined where they overlap.
-fn read_preview(edit desk: Desk, keys: Str) -> List<Text> {
-  var lines = preview_page(desk.press(keys))
-  loop {
-    page = preview_page(desk.press(page_down))
+// The lines of the open preview. Two runs may have a fault in the same words, so the pages are
+// joined where they overlap.
+fn join_pages(pages: [List<Text>]) -> List<Text> {
+  var lines = List<Text>()
+  for page in pages {
     var overlap = page.size
     while lines.last_items(overlap) != page[..overlap] { overlap -= 1 }
-    if overlap == page.size { break }
     lines.extend(page[overlap..])
   }
 
@@ -242,7 +219,8 @@ test "the preview lists just the faults that each train takes over, before the n
   before = drawn.plan()
   for train in 0..before.rows.size {
     var desk = Desk.on(before, (80, 24))
-    seen = read_preview(edit desk, "{down.repeat(train)}X{down.repeat(pick)}")
+    expect desk.press("{down.repeat(train)}X{down.repeat(pick)}").contains("PgUp PgDn")
+    seen = join_pages(desk.pages())
     _ = desk.press("\r")
     after = desk.screen.app.review.value
     var expected = faults_taken_over(before, after, train)

@@ -1,32 +1,8 @@
-import ./desk as desks { Desk, dialog_lines, page_down, page_up }
+import ./desk as desks { Desk, page_down, page_up }
 import ./drawn_day { DrawnDay }
 import ./plain_day
 import ./small_day
 import ./timetable { Cars, Distance }
-
-// More than any of these days has of one line in a row, so that such a run isn't taken for the end.
-const max_repeats = 14
-
-// The lines between the dialog's offers and its keys, which the shortest terminals leave out.
-fn scrolled_lines(screen: Str) -> List<Text> {
-  lines = dialog_lines(screen)
-  separator = lines.find_where(line => line.starts_with("──")) else panic("the dialog is open")
-  keys = lines.find_where(line => line.contains("PgUp PgDn")) else lines.size
-  copy lines[separator + 1..keys]
-}
-
-// The lines that the open dialog shows as this key is pressed until it has no effect.
-fn lines_seen(edit desk: Desk, key: Str) -> Set<Text> {
-  var page = scrolled_lines(desk.press("")), seen = Set<Text>(), repeats = 0
-  while repeats < max_repeats {
-    seen.extend(page)
-    next = scrolled_lines(desk.press(key))
-    repeats = if next == page { repeats + 1 } else { 0 }
-    page = next
-  }
-
-  seen
-}
 
 test "a short terminal pages through both nights and all five faults of an exchange" {
   trips = List.filled_by(6, at => {
@@ -39,7 +15,7 @@ test "a short terminal pages through both nights and all five faults of an excha
   var desk = Desk.on(small_day.plan_on(day, "201 202 203 204 205 206"), (80, each(8..=24)))
   _ = desk.press("x")
   for key in [page_down, page_up] {
-    seen = lines_seen(edit desk, key)
+    seen = desk.paged_lines(key)
     for start in ["R1 now", "R1 after", "R2 now", "R2 after"] {
       expect seen.any(line => line.starts_with(start))
     }
@@ -62,10 +38,10 @@ test "at any height, PgDn and PgUp each show all that a tall terminal does" (
     var tall = Desk.on(drawn.plan(), (80, 24)), short = Desk.on(drawn.plan(), (80, rows))
     _ = tall.press(keys)
     _ = short.press(keys)
-    wanted = lines_seen(edit tall, page_down)
+    wanted = tall.paged_lines()
     for key in [page_down, page_up] {
       // A scroll bar may wrap the end of a long line.
-      seen = lines_seen(edit short, key)
+      seen = short.paged_lines(key)
       for line in wanted {
         expect seen.any(shown => shown.contains(line.first_bytes(60)))
       }

@@ -163,20 +163,6 @@ test "R takes a time too, and the cursor goes to the train that's picked" {
   expect desk.screen.app.cursor == plans.Cell { train: 1, column: 2 }
 }
 
-// All the lines of the open dialog, from each of its pages.
-fn all_lines(edit desk: Desk) -> List<Text> {
-  var lines = dialog_lines(desk.press(""))
-  for _ in 0..5 {
-    for line in dialog_lines(desk.press(desks.page_down)) { lines.push_unique(line) }
-  }
-
-  lines
-}
-
-fn problem_texts(shown: Review) -> List<Text> {
-  shown.problems.map(problem => wording.problem(shown.plan.day.value, shown.night, problem))
-}
-
 type Few = Size where it < 3
 
 test "any run does just what its offer and its preview showed" (
@@ -195,7 +181,8 @@ test "any run does just what its offer and its preview showed" (
 
     var desk = desk_on(before.plan)
     picked = offers_on(desk.press("{keys}{down.repeat(pick)}")).get(pick) else continue
-    seen = all_lines(edit desk)
+    seen = desk.paged_lines()
+    had = desk.problem_texts()
     _ = desk.press("\r")
     (after, cursor) = (desk.screen.app.review.value, desk.screen.app.cursor)
     run = after.plan.trips_of(cursor.train)[cursor.column - 1]
@@ -210,7 +197,7 @@ test "any run does just what its offer and its preview showed" (
       expect seen.has("{each_train.name} after {now}") == (was != now)
     }
 
-    (had, has) = (problem_texts(before), problem_texts(after))
+    has = desk.problem_texts()
     for problem in had + has {
       expect seen.has("Causes: {problem}") == not had.has(problem)
       expect seen.has("Solves: {problem}") == not has.has(problem)
