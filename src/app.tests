@@ -1,4 +1,5 @@
-import ./small_day { rows_text }
+import ./row_notation { rows_text }
+import ./small_day
 
 test "the cursor moves past a sound trip, and stays on a faulty one" {
   var app = App.new(small_day.plan(""))

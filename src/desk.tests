@@ -3,6 +3,7 @@ import extra/term_ui as ui
 import extra/tui { Frame }
 import ./app { App }
 import ./plan { Plan }
+import ./row_notation { rows_text }
 import ./small_day
 import ./view { Screen }
 import ./wording
@@ -40,7 +41,7 @@ pub fn Desk.press(edit self, keys: Str) -> Text {
   @frame(keys).text().lines().map(line => line.words().list().join(" ")).join("\n")
 }
 
-pub fn Desk.rows(self) -> Text { small_day.rows_text(@screen.app.review.plan) }
+pub fn Desk.rows(self) -> Text { rows_text(@screen.app.review.plan) }
 
 pub fn Desk.problem_texts(self) -> List<Text> {
   review = @screen.app.review

@@ -1,7 +1,7 @@
 import ./drawn_day { DrawnDay }
 import ./review { Review }
+import ./row_notation { plan_on, rows_text }
 import ./run_day
-import ./small_day { rows_text }
 import ./timetable { clock, parse_time }
 
 const after_101 = Cell { train: 0, column: 1 }
@@ -38,7 +38,7 @@ test "a run has to arrive by 47:59" {
 
   var day = copy plan.day.value
   for edit route in day.routes { (route.minutes, route.turnaround) = (65535, 65535) }
-  expect choices(small_day.plan_on(day, "101"), after_101, 0).refused
+  expect choices(plan_on(day, "101"), after_101, 0).refused
     == [(0, :after_the_day), (1, :after_the_day)]
 }
 

@@ -1,7 +1,7 @@
 import ./desk as desks { Desk, all_covered, down, end, right, up }
 import ./plain_day
+import ./row_notation { plan_on }
 import ./run_day
-import ./small_day
 import ./timetable_files { Files }
 
 test "trip numbers are typed across a row" {
@@ -60,7 +60,7 @@ test "a trip that's in the row already is pointed out" {
 fn desk_with(numbers: [Str]) -> Desk {
   trips = numbers.map(number => "{number},KYN,06:00,CSMT,07:00")
   day = plain_day.day("1x12", [(12, 100)], trips.map(trip => trip[..]))
-  Desk.on(small_day.plan_on(day, ""), (80, 24))
+  Desk.on(plan_on(day, ""), (80, 24))
 }
 
 test "a number may be typed in the wrong case, unless several trips would match" {
@@ -79,7 +79,7 @@ test "a number that starts with a letter needs Enter first, or the letter is tak
   (keys, added) = each(("\rK12\r", "K12"), ("K12\r", "12"))
   trips = run_day.files(trips: ["12,KYN,06:00,KYN,07:00", "K12,KYN,08:00,KYN,09:00"]).trips
   day = timetable_files.parse(Files { ..run_day.files_with_spare(), trips })
-  var desk = Desk.on(small_day.plan_on(day, "101"))
+  var desk = Desk.on(plan_on(day, "101"))
   _ = desk.press("{down}{keys}")
   expect desk.rows() == "101 | {added}"
 }

@@ -1,4 +1,5 @@
-import ./small_day { rows_text }
+import ./row_notation { plan_on, rows_text }
+import ./small_day
 import ./timetable { Distance, Duty, Station, Timetable }
 
 fn at(train: Size, column: Size) -> Cell { Cell { train, column } }
@@ -76,7 +77,7 @@ fn shuttles(legs: [Leg], limit: Few) -> Plan {
     Station { code, turnaround: 1, sidings: [], inspections: 0, inspection_minutes: 0 }
   })
 
-  small_day.plan_on(Timetable { stations, trains, trips, tomorrow: [] }, rows.join("|"))
+  plan_on(Timetable { stations, trains, trips, tomorrow: [] }, rows.join("|"))
 }
 
 fn faulty_trips(plan: Plan) -> Set<Duty> {

@@ -2,6 +2,7 @@ import ./desk as desks { Desk, all_covered, dialog_lines, down, end, right }
 import ./drawn_day { DrawnDay }
 import ./offer_list { shown_offers }
 import ./plain_day
+import ./row_notation { plan_on }
 import ./run_day
 import ./small_day
 import ./timetable_files { Files }
@@ -81,7 +82,7 @@ test "the preview has all of a long list of changes" {
   (day.trains[1].cars, day.trains[1].km) = (15, 900)
   (day.stations[2].inspections, day.stations[2].sidings[0].count) = (0, 1)
   for edit trip in day.trips { trip.max_cars = 15 }
-  var desk = Desk.on(small_day.plan_on(day, "101 102 | 201 202 | 301 302"), (80, 24))
+  var desk = Desk.on(plan_on(day, "101 102 | 201 202 | 301 302"), (80, 24))
   screen = desk.press("{right}x")
   expect screen.contains("Causes: R2 has no siding at TNA")
   expect screen.contains("Causes: Tomorrow's 201 has no train at TNA for 05:30")
@@ -103,7 +104,7 @@ test "a long station name doesn't hide the outcome" {
     tomorrow: with_full_names(files.tomorrow),
   })
 
-  var desk = Desk.on(small_day.plan_on(day, all_covered), (80, 24))
+  var desk = Desk.on(plan_on(day, all_covered), (80, 24))
   screen = unwrapped(desk.press("{right}x"))
   expect screen.contains("problems 1 → 0")
   expect screen.contains("Sidings · 986.2 km · inspection missed · 201 at 05:30")
@@ -137,7 +138,7 @@ test "offers to hand over to one spare train at different stops can be told apar
   day.trips[day.find_trip("302") else panic("the day has that trip")].from = "KYN"
   day.trains[0].cars = 15
   day.trains[0].km = 0
-  var desk = Desk.on(small_day.plan_on(day, "101 202 302 | |"))
+  var desk = Desk.on(plan_on(day, "101 202 302 | |"))
   offers = desk.press("X").lines().filter(line => line.contains("With R3"))
   expect offers.size == 2
   expect offers[0].contains("101 05:00") and offers[1].contains("302 23:50")
@@ -171,7 +172,7 @@ test "each offer names the trips from which the rows really change" (drawn: Draw
 fn preview_with(trip_202: Str, keys: Str) -> List<Text> {
   trips = ["101,KYN,06:00,CSMT,07:00", "201,KYN,06:10,TNA,06:40", trip_202]
   day = plain_day.day("2x12", [(12, 100), (12, 100)], trips, tomorrow: [])
-  var desk = Desk.on(small_day.plan_on(day, "101 | 201 202"), (80, 24))
+  var desk = Desk.on(plan_on(day, "101 | 201 202"), (80, 24))
   dialog_lines(desk.press(keys)).filter(line => line.contains("Carries") or line.contains("solves"))
 }
 

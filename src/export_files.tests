@@ -1,6 +1,7 @@
 import ./drawn_day { DrawnDay }
 import ./plain_day
 import ./plan as plans
+import ./row_notation { plan_on, rows_text }
 import ./run_day { day_with_spare }
 import ./small_day
 import ./timetable { Distance, Timetable }
@@ -81,7 +82,7 @@ test "the workings read back in order with every detail, even with an awkward na
 ) {
   var day = drawn.timetable()
   day.trains[0].name = `=R,"1"`
-  plan = small_day.plan_on(day, small_day.rows_text(drawn.plan()))
+  plan = plan_on(day, rows_text(drawn.plan()))
   lines = csv.rows(workings(plan), ',')
   order = plan.rows.flat_map(row => copy row) + plan.uncovered().map(trip => Duty.trip(trip))
   var cells = List<plans.Cell>()
@@ -108,7 +109,7 @@ test "the workings read back in order with every detail, even with an awkward na
 test "tomorrow's trains start where they spend the night, with or without a siding" {
   var day = day_with_spare()
   if each(false, true) { day.stations[1].sidings = [] }
-  expect tomorrows_trains(small_day.plan_on(day, "101")).lines() == [
+  expect tomorrows_trains(plan_on(day, "101")).lines() == [
     "train,cars,starts_at,km,due_km,limit_km",
     "R1,12,TNA,8040.00,8000.00,8600.00",
     "R2,12,KYN,100.00,8000.00,8600.00",
@@ -119,7 +120,7 @@ test "of two due trains, only the one that's booked starts tomorrow on 0 km" {
   var day = day_with_spare([7990, 8100])
   (day.trips[0].to, day.trains[1].starts_at) = ("CLA", "CLA")
   if each(false, true) { day.stations[2].sidings = [] }
-  expect tomorrows_trains(small_day.plan_on(day, "101")).lines()[1..]
+  expect tomorrows_trains(plan_on(day, "101")).lines()[1..]
     == ["R1,12,CLA,8040.00,8000.00,8600.00", "R2,12,CLA,0.00,8000.00,8600.00"]
 }
 
@@ -130,13 +131,13 @@ test "tomorrow's distance includes empty runs, and isn't held to any limit" {
     (Distance(1_000_000), "101", "R1,12,TNA,1000050.00,8000.00,8600.00"),
   )
 
-  expect tomorrows_trains(small_day.plan_on(day_with_spare([km, 100]), rows)).lines()[1] == line
+  expect tomorrows_trains(plan_on(day_with_spare([km, 100]), rows)).lines()[1] == line
 }
 
 test "tomorrow's trains read back as trains.csv, even with an awkward name" {
   var day = day_with_spare()
   day.trains[1].name = each("R2, spare", `=R"2"`, "-R2", "@R2", "'=R2", "लोकल")
-  trains = tomorrows_trains(small_day.plan_on(day, "101"))
+  trains = tomorrows_trains(plan_on(day, "101"))
   expect timetable_files.parse(Files { ..run_day.files_with_spare(), trains }).trains
     == [Train { ..day.trains[0], starts_at: "TNA", km: 8040 }, day.trains[1]]
 }

@@ -1,6 +1,7 @@
 import ./drawn_day { DrawnDay }
 import ./exhaustive
 import ./plain_day
+import ./row_notation { plan_on }
 import ./small_day
 import ./timetable { Sidings }
 import ./wording
@@ -12,7 +13,7 @@ const after_exchange = "101 202 | 201 102 | 301 302"
 fn problems_with(rows: Str, change: fn(edit Timetable)) -> List<Problem> {
   var day = small_day.day()
   change(edit day)
-  Night.new(small_day.plan_on(day, rows)).problems(day)
+  Night.new(plan_on(day, rows)).problems(day)
 }
 
 test "a train that's due has to end where it can be inspected" {

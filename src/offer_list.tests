@@ -1,7 +1,7 @@
 import ./desk as desks { Desk, page_down, page_up }
 import ./drawn_day { DrawnDay }
 import ./plain_day
-import ./small_day
+import ./row_notation { plan_on }
 import ./timetable { Cars, Distance }
 
 test "a short terminal pages through both nights and all five faults of an exchange" {
@@ -12,7 +12,7 @@ test "a short terminal pages through both nights and all five faults of an excha
 
   train: (Cars, Distance) = (12, 100)
   day = plain_day.day("6x12", List.filled(6, train), trips.map(trip => trip[..]), tomorrow: [])
-  var desk = Desk.on(small_day.plan_on(day, "201 202 203 204 205 206"), (80, each(8..=24)))
+  var desk = Desk.on(plan_on(day, "201 202 203 204 205 206"), (80, each(8..=24)))
   _ = desk.press("x")
   for key in [page_down, page_up] {
     seen = desk.paged_lines(key)

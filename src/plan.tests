@@ -1,5 +1,6 @@
+import ./row_notation { rows_text }
 import ./run_day
-import ./small_day { rows_text }
+import ./small_day
 
 test "a row keeps its trips in order of departure" {
   expect rows_text(small_day.plan("102 101 | 202 201 | 301")) == "101 102 | 201 202 | 301"

@@ -1,6 +1,6 @@
 // An evening on which trains end at TNA, and can run empty to KYN or to CLA, which inspects.
 import ./plan as plans { Plan }
-import ./small_day
+import ./row_notation { plan_on }
 import ./timetable { Distance, Timetable }
 import ./timetable_files { Files }
 
@@ -34,7 +34,7 @@ pub fn files(kms: [Distance] = [100], trips: [Str] = [], tomorrow: [Str] = []) -
 }
 
 pub fn plan(rows: Str, kms: [Distance] = [100], trips: [Str] = [], tomorrow: [Str] = []) -> Plan {
-  small_day.plan_on(timetable_files.parse(files(kms, trips, tomorrow)), rows)
+  plan_on(timetable_files.parse(files(kms, trips, tomorrow)), rows)
 }
 
 // R1 and R2, with 101 as the only trip, and TNA to CLA as the only route.

@@ -1,8 +1,8 @@
 import ./desk as desks { Desk, all_covered, dialog_lines, down, end, right }
 import ./drawn_day { DrawnDay }
 import ./plan as plans
+import ./row_notation { plan_on }
 import ./run_day
-import ./small_day
 
 const backspace = "\x7f"
 
@@ -57,7 +57,7 @@ test "no run leaves before the time that's typed" {
 
 test "00:30 means this morning, and 24:30 is after midnight" {
   (time, journey) = each(("00:30", "TNA 22:05 → CLA 22:30"), ("24:30", "TNA 24:30 → CLA 24:55"))
-  var desk = desk_on(small_day.plan_on(run_day.day_with_spare(), "101"))
+  var desk = desk_on(plan_on(run_day.day_with_spare(), "101"))
   expect offers_on(desk.press("{end}r{time}")) == ["R1 {journey} 18 km faults 0 → 0 problems 1 → 0"]
 }
 
@@ -118,7 +118,7 @@ test "a run that closes a gap in the row comes first, if it's in time" {
 test "runs can be chained, since the cursor moves past each" {
   var day = copy run_day.plan("", trips: ["102,KYN,23:00,TNA,23:40"]).day.value
   day.routes[0] = Route { ..day.routes[0], from: "CLA", minutes: 20 }
-  var desk = desk_on(small_day.plan_on(day, "101 102"))
+  var desk = desk_on(plan_on(day, "101 102"))
   expect desk.press("{right}r\rr\r").contains("0 faults")
   expect desk.rows() == "101 TNA→CLA@22:05 CLA→KYN@22:35 102"
 }
@@ -134,7 +134,7 @@ test "it says so if there are no routes, or none from this station" {
 fn overfull_desk() -> Desk {
   var day = copy run_day.plan("", [100, 100], tomorrow: ["901,KYN,04:30,TNA,05:30"]).day.value
   day.stations[1].sidings[0].count = 1
-  desk_on(small_day.plan_on(day, "101 | 201"))
+  desk_on(plan_on(day, "101 | 201"))
 }
 
 test "R lists the runs of any train that would leave fewer problems, until none would" {

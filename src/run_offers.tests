@@ -1,6 +1,6 @@
 import ./drawn_day { DrawnDay }
+import ./row_notation { plan_on, rows_text }
 import ./run_day
-import ./small_day
 import ./timetable { last_minute }
 
 // A slow model, from the ticket's words. It tries each minute in turn, and reviews the whole plan.
@@ -46,7 +46,7 @@ fn drawn_plan(drawn: DrawnDay, has_limits: Bool) -> Plan {
     for edit train in day.trains { train.limit_km += 100 }
   }
 
-  small_day.plan_on(day, small_day.rows_text(drawn.plan()))
+  plan_on(day, rows_text(drawn.plan()))
 }
 
 test "the offers at each cell and for the fleet are the slow model's, in its order" (
@@ -78,7 +78,7 @@ test "a train that arrives takes its turn for an inspection in the order of trai
   day.trains[1].starts_at = "CLA"
   day.tomorrow[0].km = 600
   (day.stations[1].sidings, day.routes) = ([], [day.routes[1]])
-  review = Review.new(small_day.plan_on(day, "101 |"))
+  review = Review.new(plan_on(day, "101 |"))
   expect review.problems.size == 2
   expect for_fleet(review, 25 * 60).map(offer => offer.problems_after) == [1]
   expect for_fleet(review, 25 * 60 + 1).is_empty()

@@ -1,5 +1,6 @@
 import ./desk as desks { Desk, all_covered, down }
 import ./drawn_day { DrawnDay }
+import ./row_notation { plan_on }
 import ./small_day
 
 test "uncovered trips are listed with the trains that they fit" {
@@ -44,7 +45,7 @@ test "a trip doesn't fit a train whose later trips it would take past the limit"
   // R1 has the distance for 101 or for 102, but not for both.
   var day = small_day.day()
   day.trains[0].limit_km = 986.19
-  var desk = Desk.on(small_day.plan_on(day, "102 | 201 202 | 301 302"))
+  var desk = Desk.on(plan_on(day, "102 | 201 202 | 301 302"))
   expect desk.press("\t\t").contains("No train is there in time for it")
   expect desk.press("\t\r").contains("No uncovered trip fits here.")
 }

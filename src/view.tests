@@ -6,6 +6,7 @@ import ./drawn_day { DrawnDay }
 import ./exchange
 import ./night as nights { Night }
 import ./plan
+import ./row_notation { plan_on }
 import ./run_day
 import ./small_day
 import ./timetable { Train }
@@ -81,7 +82,7 @@ test "PgDn and PgUp move by ten trains, and End and Home go to the ends of a row
     day.trains.push(Train { ..day.trains[1], name: "R{number}" })
   }
 
-  var desk = Desk.on(small_day.plan_on(day, "101"), (80, 24))
+  var desk = Desk.on(plan_on(day, "101"), (80, 24))
   for (key, train) in [(page_down, "R11"), (page_down, "R15"), (page_up, "R5"), (page_up, "R1")] {
     expect desk.press(key).contains(" {train} · due for inspection")
   }
@@ -152,7 +153,7 @@ test "a run is checked for its turnaround and the limit, and suits any length" {
 
   var day = copy run_day.plan("").day.value
   (day.trains[0].cars, day.trains[0].starts_at) = (each(1, 255), "TNA")
-  desk = Desk.on(small_day.plan_on(day, "TNA→CLA@00:00"))
+  desk = Desk.on(plan_on(day, "TNA→CLA@00:00"))
   expect desk.press("").contains("0 faults")
 }
 
@@ -191,7 +192,7 @@ test "/ finds a trip or a train" {
 test "/ finds the trip when a train has the same name" {
   var day = run_day.day_with_spare()
   day.trains[1].name = "101"
-  var desk = Desk.on(small_day.plan_on(day, "101"))
+  var desk = Desk.on(plan_on(day, "101"))
   _ = desk.press("{down}/101\r")
   expect desk.screen.app.cursor == plan.Cell { train: 0, column: 0 }
 }
@@ -247,7 +248,7 @@ test "any keys, on a screen of any size, leave a plan that undoes to the first" 
 ) {
   routes = "from,to,minutes,km\nTNA,KYN,30,20\nKYN,TNA,30,20\nKYN,CSMT,60,53\nCSMT,TNA,9,33"
   day = timetable_files.parse(timetable_files.Files { ..small_day.files(), routes })
-  var desk = Desk.on(small_day.plan_on(day, all_covered), (columns, rows % 40))
+  var desk = Desk.on(plan_on(day, all_covered), (columns, rows % 40))
   for choice in choices.first_items(40) { _ = desk.frame(keys[choice % keys.size]) }
 
   _ = desk.frame("\x1b")
