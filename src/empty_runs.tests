@@ -19,7 +19,7 @@ test "a run leaves when the train has turned, and not before the time that's giv
 }
 
 test "a train that hasn't moved leaves at 00:00, on a route from where it starts" {
-  var day = copy run_day.plan("").day.value
+  var day = run_day.day()
   start = Cell { train: 0, column: 0 }
   expect choices(Plan.new(day), start, 0) == Choices {}
   day.trains[0].starts_at = "TNA"

@@ -3,7 +3,7 @@ import ./drawn_day { DrawnDay }
 import ./offer_list { shown_offers }
 import ./plain_day
 import ./row_notation { plan_on }
-import ./run_day
+import ./run_day { trip_201 }
 import ./small_day
 import ./timetable_files { Files }
 
@@ -243,14 +243,14 @@ test "the preview lists just the faults that each train takes over, before the n
 }
 
 test "an exchange hands a run over with the rest of the row, if the other train has the distance" {
-  var desk = Desk.on(run_day.plan("101 TNA→CLA@22:05 | 201", [100, 7990]))
+  var desk = Desk.on(run_day.plan("101 TNA→CLA@22:05 | 201", [100, 7990], [trip_201]))
   var screen = desk.press("{right}x")
   expect screen.contains("With R2 at TNA give →CLA 22:05 take nothing problems 1 → 0")
   screen = desk.press("\r")
   expect desk.rows() == "101 | 201 TNA→CLA@22:05"
   expect screen.contains("│ TNA 150") and screen.contains("│ CLA 8,058 booked")
 
-  desk = Desk.on(run_day.plan("101 TNA→CLA@22:05 | 201", [100, 8533]))
+  desk = Desk.on(run_day.plan("101 TNA→CLA@22:05 | 201", [100, 8533], [trip_201]))
   screen = desk.press("{right}x")
   expect screen.contains("No train can exchange with it.")
   expect screen.contains(

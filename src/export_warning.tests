@@ -42,7 +42,7 @@ fn befall(name: Str, fate: Fate) -> Bool {
   path: Path = "day/{name}"
   if not io.exists(path) {
     if fate is :same_bytes | :deleted { return false }
-    io.save(path, run_day.routes)
+    io.save(path, run_day.files().routes else panic("that day has routes"))
   }
 
   match fate {
@@ -105,7 +105,7 @@ test "an export that wrote half its files warns too, and one that wrote none doe
 test "on a full screen, the longest notice and the warning can both be read whole" with scenarios {
   tabs = each("", "\t", "\t\t")
   scenarios.run(main.main, autostart: false, () => {
-    trips = List.filled_by(30, at => "{300 + at},KYN,05:00,TNA,06:00")
+    trips = List.filled_by(31, at => "{300 + at},KYN,05:00,TNA,06:00")
     write_with_101_worked(
       run_day.files(List.filled(30, Distance(100)), trips.map(trip => trip[..]))
     )

@@ -51,7 +51,7 @@ test "any plan with runs reads back, even with runs that leave together" (drawn:
 
 // The rows that this file gives, or its mistake.
 fn read_back(saved: Str) -> Text {
-  rows_text(parse(run_day.plan("").day.value, saved) catch e { return "{e}" })
+  rows_text(parse(run_day.day(), saved) catch e { return "{e}" })
 }
 
 test "a saved run needs its route, a time, and to arrive by 47:59" {

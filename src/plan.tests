@@ -20,7 +20,7 @@ test "a run goes in order of departure, after any trip that leaves in the same m
 }
 
 test "two trains may have runs that are alike, and removing one leaves the other" {
-  var plan = run_day.plan("TNA→CLA@22:05 | TNA→CLA@22:05", [100, 100])
+  var plan = run_day.plan("TNA→CLA@22:05 | TNA→CLA@22:05", [100, 100], [run_day.trip_201])
   plan.remove(Cell { train: 0, column: 0 })
   expect rows_text(plan) == " | TNA→CLA@22:05" and plan.uncovered() == [0, 1]
 }

@@ -116,7 +116,7 @@ test "a run that closes a gap in the row comes first, if it's in time" {
 }
 
 test "runs can be chained, since the cursor moves past each" {
-  var day = copy run_day.plan("", trips: ["102,KYN,23:00,TNA,23:40"]).day.value
+  var day = run_day.day(trips: ["102,KYN,23:00,TNA,23:40"])
   day.routes[0] = Route { ..day.routes[0], from: "CLA", minutes: 20 }
   var desk = desk_on(plan_on(day, "101 102"))
   expect desk.press("{right}r\rr\r").contains("0 faults")
@@ -132,7 +132,7 @@ test "it says so if there are no routes, or none from this station" {
 
 // R1 and R2 both end at TNA, which has one siding, and 901 has no train at KYN.
 fn overfull_desk() -> Desk {
-  var day = copy run_day.plan("", [100, 100], tomorrow: ["901,KYN,04:30,TNA,05:30"]).day.value
+  var day = run_day.day([100, 100], [run_day.trip_201], tomorrow: ["901,KYN,04:30,TNA,05:30"])
   day.stations[1].sidings[0].count = 1
   desk_on(plan_on(day, "101 | 201"))
 }

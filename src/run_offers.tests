@@ -74,7 +74,7 @@ test "the offers at each cell and for the fleet are the slow model's, in its ord
 test "a train that arrives takes its turn for an inspection in the order of trains.csv" {
   // Both would be at CLA with 8,058 km. R1 then gets the one inspection, which 901 needs, even if
   // it comes too late to take 901.
-  var day = copy run_day.plan("", [7990, 8058], tomorrow: ["901,CLA,04:30,KYN,05:30"]).day.value
+  var day = run_day.day([7990, 8058], tomorrow: ["901,CLA,04:30,KYN,05:30"])
   day.trains[1].starts_at = "CLA"
   day.tomorrow[0].km = 600
   (day.stations[1].sidings, day.routes) = ([], [day.routes[1]])

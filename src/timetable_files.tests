@@ -106,7 +106,8 @@ test "a mistake is reported with its file and line" {
 
 // Returns the error after a fourth line is added to routes.csv.
 fn error_with_route(line: Str) -> Text {
-  _ = parse(Files { ..run_day.files(), routes: "{run_day.routes}\n{line}" }) catch e {
+  files = run_day.files()
+  _ = parse(Files { ..files, routes: files.routes.map(text => text + line) }) catch e {
     return "{e}"
   }
 

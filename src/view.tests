@@ -151,7 +151,7 @@ test "a run is checked for its turnaround and the limit, and suits any length" {
   expect screen.contains("! R1 has 4 min to turn for the 22:04 run to CLA, and needs 5")
   expect screen.contains("! the 22:04 run to CLA takes R1 1 km past its inspection limit")
 
-  var day = copy run_day.plan("").day.value
+  var day = run_day.day()
   (day.trains[0].cars, day.trains[0].starts_at) = (each(1, 255), "TNA")
   desk = Desk.on(plan_on(day, "TNA→CLA@00:00"))
   expect desk.press("").contains("0 faults")
