@@ -52,7 +52,7 @@ pub fn App.move_by(edit self, trains: Int, columns: Int) {
   @move_to(@cursor.train + trains, @cursor.column + columns)
 }
 
-// Goes to the next trip that has a fault, if there is one, and from the last round to the first.
+// Goes to the next cell that has a fault, if there is one, and from the last round to the first.
 pub fn App.next_fault(edit self) {
   cells = @review.faulty_cells()
   later = cells.first_where(cell => (cell.train, cell.column) > (@cursor.train, @cursor.column))
@@ -71,7 +71,7 @@ pub fn App.assign(edit self, trip: Size) {
 }
 
 // Removes the trip or run under the cursor, or from a row's empty cell, the one before.
-pub fn App.remove_trip(edit self) {
+pub fn App.remove_duty(edit self) {
   row = @review.plan.rows[@cursor.train]
   if row.is_empty() { return }
   column = min(@cursor.column, row.size - 1)

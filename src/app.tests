@@ -11,7 +11,7 @@ test "the cursor moves past a sound trip, and stays on a faulty one" {
 
 test "an exchange is one step to undo, and leaves nothing to redo" {
   var app = App.new(small_day.plan("101 102 | 201 202 | 301"))
-  app.remove_trip()
+  app.remove_duty()
   app.undo()
   app.exchange(Cell { train: 1, column: 1 }, Cell { train: 0, column: 1 })
   app.redo()
@@ -52,7 +52,7 @@ test "undo and redo walk through the plans that there have been" (steps: List<St
     match step {
       :move(train, column) => app.move_to(train, column)
       :assign(trip) => app.assign(trip)
-      :remove => app.remove_trip()
+      :remove => app.remove_duty()
       :exchange(pick) => if not offers.is_empty() {
         (own, other) = offers[pick % offers.size]
         app.exchange(own, other)

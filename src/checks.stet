@@ -1,4 +1,5 @@
 // Whether a train can work a trip. `worked` is always the trips that come before it in the row.
+// These checks take a run as a `Trip` too, so all that they say of trips holds for runs.
 import ./timetable { Km, Time, Train, Trip }
 
 pub type Fault =

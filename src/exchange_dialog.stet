@@ -64,16 +64,16 @@ pub fn ExchangeChooser.show(edit self, edit app: App) -> Bool {
   is_done
 }
 
-// Two trains may meet many times at one station, so an offer names the trips at which it's made.
+// Two trains may meet many times at one station, so an offer names the duties at which it's made.
 fn describe(review: Review, offer: Offer) -> Text {
   plan = review.plan
   station = plan.station_at(offer.own)
   "With {plan.day.trains[offer.other.train].name} at {station.pad_end(4)}"
-    + "  give {trip_at(plan, offer.own).pad_end(11)}  take {trip_at(plan, offer.other).pad_end(11)}"
+    + "  give {duty_at(plan, offer.own).pad_end(11)}  take {duty_at(plan, offer.other).pad_end(11)}"
     + "  problems {review.problems.size} → {offer.problems_after}"
 }
 
-fn trip_at(plan: Plan, cell: Cell) -> Text {
+fn duty_at(plan: Plan, cell: Cell) -> Text {
   trip = plan.day.trip_of(plan.rows[cell.train].get(cell.column) else return "nothing")
   "{wording.label(trip)} {clock(trip.departs)}"
 }

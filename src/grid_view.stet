@@ -1,4 +1,4 @@
-// The grid: a row for each train, with its trips across it and its night at the right.
+// The grid: a row for each train, with its trips and runs across it and its night at the right.
 import extra/term_ui as ui
 import extra/tui { Frame, Style, display_width }
 import ./app { App }
@@ -23,7 +23,7 @@ pub fn show(edit app: App) {
   if ui.is_pressed(:home) { app.move_to(app.cursor.train, 0) }
   if ui.is_pressed(:end) { app.move_to(app.cursor.train, Int.max_value()) }
   if ui.is_pressed(:char('f')) { app.next_fault() }
-  if ui.is_pressed(:delete) or ui.is_pressed(:backspace) { app.remove_trip() }
+  if ui.is_pressed(:delete) or ui.is_pressed(:backspace) { app.remove_duty() }
 }
 
 // The screen columns at which each part of a row begins, and which of the grid's columns are shown.
@@ -46,7 +46,7 @@ fn Layout.new(app: App, width: Size) -> Layout {
   cars = max(widest(day.trains, train => display_width(train.name)), 5) + 1
   cells = cars + 5 + station_width + 1
 
-  // On a narrow screen, the night is pushed off the edge to leave room for one trip.
+  // On a narrow screen, the night is pushed off the edge to leave room for one cell.
   station = max(width - inspection_width - km_width - station_width - 2, cells + cell_width + 3)
   shown = (station - 3 - cells) / cell_width
   longest = widest(app.review.plan.rows, row => row.size) + 1
@@ -94,7 +94,7 @@ fn draw(edit frame: Frame, app: App) {
   first = first_shown(app.cursor.train, shown, total)
   for train in first..min(first + shown, total) {
     line = train - first + 1
-    draw_trips(edit frame, line, app, train, layout)
+    draw_row(edit frame, line, app, train, layout)
     draw_night(edit frame, line, app, train, layout)
   }
 }
@@ -111,7 +111,7 @@ fn draw_header(edit frame: Frame, layout: Layout) {
   frame.put(layout.inspection, 0, "Insp.", styles.muted)
 }
 
-fn draw_trips(edit frame: Frame, line: Int, app: App, at: Size, layout: Layout) {
+fn draw_row(edit frame: Frame, line: Int, app: App, at: Size, layout: Layout) {
   plan = app.review.plan
   (train, row) = (plan.day.trains[at], plan.rows[at])
   frame.put(0, line, train.name, Style { bold: at == app.cursor.train })

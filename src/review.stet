@@ -48,7 +48,7 @@ pub spec fn has_fault(plan: Plan, cell: Cell) -> Bool {
     and not exchange.is_sound(plan, cell.train, cell.column)
 }
 
-// The cells whose trips have faults, in reading order.
+// The cells whose trip or run has a fault, in reading order.
 pub fn Review.faulty_cells(self) -> List<Cell> {
   claim every cell: Cell { result.has(cell) == has_fault(@plan, cell) }
 

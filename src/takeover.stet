@@ -1,4 +1,5 @@
-// Whether two trains can take over each other's remaining trips.
+// Whether two trains can take over each other's remaining trips. As in checks.stet, a `Trip` here
+// may be a run.
 import ./checks { Fault, can_work, has_turned, is_right_length, is_within_limit, place }
 import ./timetable { Train, Trip }
 

@@ -62,7 +62,8 @@ pub data Route {
 // An empty run, on the route at this position in the timetable.
 pub data Run { route: Size, departs: Time }
 
-// What a train does in one cell of its row. A trip is known by its position in the timetable.
+// What a train does in one cell of its row: a timetabled trip, which is known by its position in
+// the timetable, or an empty run.
 pub type Duty = trip(Size) | run(Run)
 
 pub data Timetable {

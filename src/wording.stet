@@ -1,4 +1,4 @@
-// The words for trips, faults and the night, which the screens and the exports share.
+// The words for trips, runs, faults and the night, which the screens and the exports share.
 import ./checks { Fault }
 import ./night { Inspection, Night, Problem }
 import ./timetable { Timetable, Train, Trip, clock, km_text }
