@@ -66,8 +66,8 @@ pub fn App.assign(edit self, trip: Size) {
   plan.assign(@cursor.train, trip)
   @change_to(plan)
   cell = @review.plan.cell_of(trip) else panic("the trip has just been assigned")
-  is_sound = @review.faults[cell.train][cell.column].is_empty()
-  @move_to(cell.train, if is_sound { cell.column + 1 } else { cell.column })
+  is_faultless = @review.faults[cell.train][cell.column].is_empty()
+  @move_to(cell.train, if is_faultless { cell.column + 1 } else { cell.column })
 }
 
 // Removes the trip or run under the cursor, or from a row's empty cell, the one before.

@@ -1,7 +1,7 @@
 import ./row_notation { rows_text }
 import ./small_day
 
-test "the cursor moves past a sound trip, and stays on a faulty one" {
+test "the cursor moves past a faultless trip, and stays on a faulty one" {
   var app = App.new(small_day.plan(""))
   app.assign(0)
   expect app.cursor.column == 1

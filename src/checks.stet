@@ -91,7 +91,7 @@ pub fn fits(train: Train, trips: [Trip], column: Size, trip: Trip) -> Bool {
   require column <= trips.size
   claim if result { can_work(train, trips[..column], trip) }
 
-  // A later trip that was sound doesn't lose its time to turn, or go past the limit.
+  // A later trip that had no fault doesn't lose its time to turn, or go past the limit.
   claim every at in column..trips.size {
     if result and can_work(train, trips[..at], trips[at]) {
       worked = trips[..column] + [trip] + trips[column..at]

@@ -7,7 +7,7 @@ fn trip(number: Str) -> Trip {
   day.trips[day.find_trip(number) else panic("the small day has that trip")]
 }
 
-test "a sound row has no faults" {
+test "a row that passes every check has no faults" {
   expect row_faults(train(), [trip("101"), trip("102")]).all(found => found.is_empty())
 }
 

@@ -1,7 +1,6 @@
 // Finds the empty runs that a train can make from one of its stops, and makes them.
 import ./checks { can_work, has_turned, is_within_limit }
-import ./exchange { is_sound }
-import ./plan { Cell, Plan, are_rows_with, row_trips }
+import ./plan { Cell, Plan, are_rows_with, is_faultless, row_trips }
 import ./timetable { Km, Run, Time, Train, Trip }
 
 // Why a route from the train's station isn't offered.
@@ -97,7 +96,7 @@ pub fn make(plan: Plan, cell: Cell, run: Run) -> Plan? {
 pub proof fn does_no_harm(before: Plan, after: Plan, cell: Cell, run: Run) {
   require fits_at(before, cell, run), identical(after.day, before.day)
   require are_rows_with(after.rows, before.rows, cell, :run(run))
-  claim is_sound(after, cell.train, cell.column)
+  claim is_faultless(after, cell.train, cell.column)
   claim is_within_limit(after.day.trains[cell.train], row_trips(after, cell.train))
 
   // Whatever had time to turn still has, even if it has some other fault.

@@ -1,6 +1,5 @@
 // Finds the exchanges that a plan allows, and makes them.
-import ./checks { can_work }
-import ./plan { Cell, Plan, row_trips, times_worked }
+import ./plan { Cell, Plan, is_faultless, row_trips, times_worked }
 import ./takeover { Obstacle, Side, can_exchange }
 import ./timetable { Train, Trip }
 
@@ -60,14 +59,6 @@ pub fn meetings(plan: Plan, cell: Cell) -> Meetings {
   found
 }
 
-// Whether the trip in this cell has no fault.
-pub spec fn is_sound(plan: Plan, train: Int, column: Int) -> Bool {
-  require 0 <= train < plan.rows.size and 0 <= column < plan.rows[train].size
-
-  trips = row_trips(plan, train)
-  can_work(plan.day.trains[train], trips[..column], trips[column])
-}
-
 // Returns the plan as it would be after the exchange, or none if that isn't allowed.
 pub fn make(plan: Plan, a: Cell, b: Cell) -> Plan? {
   claim (result is not none) == is_allowed(plan, a, b)
@@ -99,16 +90,16 @@ pub proof fn adds_no_fault(before: Plan, after: Plan, a: Cell, b: Cell, column: 
   require column < after.rows[a.train].size
   claim is_allowed(before, b, a)
   claim if column < a.column {
-    is_sound(after, a.train, column) == is_sound(before, a.train, column)
+    is_faultless(after, a.train, column) == is_faultless(before, a.train, column)
   }
 
-  claim if column >= a.column and is_sound(before, b.train, column - a.column + b.column) {
-    is_sound(after, a.train, column)
+  claim if column >= a.column and is_faultless(before, b.train, column - a.column + b.column) {
+    is_faultless(after, a.train, column)
   }
 
   (own, other) = (side_at(before, a), side_at(before, b))
   prove row_trips(after, a.train) == own.worked + other.rest
-  if column >= a.column and is_sound(before, b.train, column - a.column + b.column) {
-    takeover.stays_sound(other, own, column - a.column)
+  if column >= a.column and is_faultless(before, b.train, column - a.column + b.column) {
+    takeover.stays_faultless(other, own, column - a.column)
   }
 }

@@ -1,3 +1,4 @@
+import ./checks
 import ./row_notation { plan_on, rows_text }
 import ./small_day
 import ./timetable { Distance, Duty, Station, Timetable }

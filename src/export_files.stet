@@ -2,10 +2,9 @@
 // the list of trains that this program reads the next day.
 import csv
 import ./checks { Fault }
-import ./exchange { is_sound }
 import ./matching { times_held }
 import ./night { Night, Stabled }
-import ./plan { Plan, row_trips, times_worked }
+import ./plan { Plan, is_faultless, row_trips, times_worked }
 import ./timetable { Duty, Km, Train, Trip, clock }
 import ./wording
 
@@ -36,8 +35,8 @@ spec fn says_worked(line: [Text], plan: Plan, train: Int, column: Int) -> Bool {
   require 0 <= train < plan.rows.size and 0 <= column < plan.rows[train].size
 
   duty = plan.rows[train][column]
-  if_sound = if duty is :run(_) { "empty" } else { "covered" }
-  status = if is_sound(plan, train, column) { if_sound } else { "fault" }
+  if_faultless = if duty is :run(_) { "empty" } else { "covered" }
+  status = if is_faultless(plan, train, column) { if_faultless } else { "fault" }
   says(line, plan.day.trip_of(duty), plan.day.trains[train].name, status)
 }
 
@@ -101,8 +100,8 @@ fn row_lines(plan: Plan, at: Size) -> List<Line> {
   for column, faults in checks.row_faults(train, trips) {
     invariant lines.size == column
 
-    if_sound = if trips[column].is_empty_run() { "empty" } else { "covered" }
-    status = if faults.is_empty() { if_sound } else { "fault" }
+    if_faultless = if trips[column].is_empty_run() { "empty" } else { "covered" }
+    status = if faults.is_empty() { if_faultless } else { "fault" }
     km = checks.km_after(train, trips[..column + 1]).text()
     reasons = faults.map(fault => wording.fault(train, trips[column], fault)).join("; ")
     lines.push(trip_line(train.name, trips[column], status, km, reasons))

@@ -50,6 +50,14 @@ pub spec fn row_trips(plan: Plan, train: Int) -> [Trip] {
   plan.rows[train].map(duty => plan.day.trip_of(duty))
 }
 
+// Whether the trip or run in this cell has no fault.
+pub spec fn is_faultless(plan: Plan, train: Int, column: Int) -> Bool {
+  require 0 <= train < plan.rows.size and 0 <= column < plan.rows[train].size
+
+  trips = row_trips(plan, train)
+  checks.can_work(plan.day.trains[train], trips[..column], trips[column])
+}
+
 // The train's row as the checks see it, with its runs among the trips.
 pub fn Plan.trips_of(self, train: Size) -> List<Trip> {
   require train < @rows.size

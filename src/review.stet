@@ -1,9 +1,8 @@
 // A plan with the results of all its checks, worked out once for each change and not for each
 // frame.
 import ./checks { Fault }
-import ./exchange
 import ./night { Night, Problem }
-import ./plan { Cell, Plan }
+import ./plan { Cell, Plan, is_faultless }
 
 pub type Review {
   pub readonly plan: Plan,
@@ -19,7 +18,7 @@ pub type Review {
   }
   claim every train, row in @faults {
     row.size == @plan.rows[train].size
-      and every column, found in row { found.is_empty() == exchange.is_sound(@plan, train, column) }
+      and every column, found in row { found.is_empty() == is_faultless(@plan, train, column) }
   }
   claim @uncovered == @plan.uncovered()
   claim @night == Night.new(@plan)
@@ -45,7 +44,7 @@ pub fn Review.new(take plan: Plan) -> Review {
 pub spec fn has_fault(plan: Plan, cell: Cell) -> Bool {
   cell.train < plan.rows.size
     and cell.column < plan.rows[cell.train].size
-    and not exchange.is_sound(plan, cell.train, cell.column)
+    and not is_faultless(plan, cell.train, cell.column)
 }
 
 // The cells whose trip or run has a fault, in reading order.

@@ -64,8 +64,9 @@ fn obstacle(train: Train, worked: [Trip], rest: [Trip]) -> Obstacle? {
   Obstacle { train, trip: rest[rest.size - 1], fault: :over_limit(excess) }
 }
 
-// A trip that was sound with the train that gives it up is sound with the one that takes it over.
-pub proof fn stays_sound(giver: Side, taker: Side, at: Size) {
+// A trip that had no fault with the train that gives it up has none with the one that takes it
+// over.
+pub proof fn stays_faultless(giver: Side, taker: Side, at: Size) {
   require at < giver.rest.size, can_take_over(taker.train, taker.worked, giver.rest)
   require can_work(giver.train, giver.worked + giver.rest[..at], giver.rest[at])
   claim can_work(taker.train, taker.worked + giver.rest[..at], giver.rest[at])
