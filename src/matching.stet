@@ -1,5 +1,9 @@
 // Shares out places, such as sidings, when not every place suits everyone who wants one.
 
+// Those with priority have their turns in one round, and the others in the next.
+const priority_round = 0
+const others_round = 1
+
 pub spec fn times_held(holders: [Size?], who: Int) -> Int {
   holders.count(holder => holder is some(other) and other == who)
 }
@@ -46,13 +50,19 @@ pub fn share_out(
     }
   }
 
-  // Each looks first for a way to a free place that's preferred, and only then for a way to any. If
-  // a search fails, the places that it tried are dead ends for every later search of its kind.
-  var holders = List<Size?>.filled(places, none), dead_ends = List.filled(places, false)
-  var passed_over = List.filled_by(places, place => not is_preferred(place))
-  for round in 0..2 {
+  var holders = List<Size?>.filled(places, none)
+
+  // A turn has up to two searches for a way to a free place: first to a preferred one, and then to
+  // any. Each kind of search has its own dead ends, which it doesn't try.
+  //
+  // When a search fails, the places that it tried become dead ends, since their holders suit
+  // nothing but dead ends. They stay so: a held place is never free again, and whoever moves into a
+  // dead end suits nothing else either.
+  var dead_for_preferred = List.filled_by(places, place => not is_preferred(place))
+  var dead_for_any = List.filled(places, false)
+  for round in priority_round..=others_round {
     for who in 0..wanting {
-      invariant every place, holder in holders { holder is not none or not dead_ends[place] }
+      invariant every place, holder in holders { holder is not none or not dead_for_any[place] }
       invariant every other in 0..wanting {
         times_held(holders, other) <= Int(has_had_turn(other, has_priority(other), round, who))
       }
@@ -62,18 +72,27 @@ pub fn share_out(
           if has_had_turn(other, has_priority(other), round, who)
               and times_held(holders, other) == 0
               and suits(other, place) {
-            dead_ends[place]
+            dead_for_any[place]
               and holder is some(rival)
               and (has_priority(rival) or not has_priority(other))
           }
         }
       }
 
-      if has_priority(who) != (round == 0) { continue }
-      var tried = List.filled_by(places, place => passed_over[place] or dead_ends[place])
-      if seat(who, wanting, edit holders, edit tried, suits, is_preferred) { continue }
-      passed_over = replace(edit tried, dead_ends)
-      if not seat(who, wanting, edit holders, edit tried, suits, is_preferred) { dead_ends = tried }
+      if has_priority(who) != (round == priority_round) { continue }
+
+      // Where there's no way to any free place, there's none to a preferred one.
+      var tried_for_preferred =
+        List.filled_by(places, place => dead_for_preferred[place] or dead_for_any[place])
+      if seat(who, wanting, edit holders, edit tried_for_preferred, suits, is_preferred) {
+        continue
+      }
+
+      dead_for_preferred = tried_for_preferred
+
+      var tried_for_any = dead_for_any
+      if seat(who, wanting, edit holders, edit tried_for_any, suits, is_preferred) { continue }
+      dead_for_any = tried_for_any
     }
   }
 
@@ -81,11 +100,12 @@ pub fn share_out(
 }
 
 spec fn has_had_turn(who: Int, has_priority: Bool, round: Int, next: Int) -> Bool {
-  own_round = if has_priority { 0 } else { 1 }
+  own_round = if has_priority { priority_round } else { others_round }
   own_round < round or (own_round == round and who < next)
 }
 
-// Finds a free place, or else one whose holder can move to another.
+// Gives `who` a free place, or else one whose holder can move to another, and returns whether it
+// could. It skips the places that are marked in `tried`, and marks each held one that it tries.
 fn seat(
   who: Size,
   wanting: Size,
