@@ -37,6 +37,7 @@ test "a run has to arrive by 47:59" {
   expect offered(plan, not_before: "47:35").is_empty()
 
   var day = copy plan.day.value
+  day.stations[1].turnaround = 65535
   for edit route in day.routes { (route.minutes, route.turnaround) = (65535, 65535) }
   expect choices(plan_on(day, "101"), after_101, 0).refused
     == [(0, :after_the_day), (1, :after_the_day)]
