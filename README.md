@@ -1,23 +1,64 @@
 # Suburban Train Working Links
 
-A full-screen terminal table that chains timetabled trips onto physical trains. Each row is one
-train's day. The grid checks stations, turnarounds, lengths and distance since inspection, and shows
-how exchanging two trains at a terminus, or running one empty, changes the night's stabling and
-inspections.
+This program is for the controllers of Mumbai's suburban railway. Their timetable is fixed, but they
+must decide which physical train works each trip.
+
+It's a table that fills the terminal. Each row is one train's day, and you enter trip numbers across
+it. A trip that no train has is *uncovered*. A trip has a *fault* if its train is at another station,
+has no time to turn, is the wrong length, or would run too far without an inspection. Such an entry
+isn't refused, but it's marked, on the screen and in the exported workings.
+
+The table also shows where each train spends the night. It counts a *night problem* for each train
+with no siding, each missed inspection, and each of tomorrow's first departures that has no train.
+To mend those, you can exchange the rest of two trains' days where they meet, or run a train empty,
+and see beforehand what that would do.
+
+## Try it on the sample
+The sample is a made-up day on the Central line. Build the program, and open a copy of the sample,
+since every change is saved as you make it:
 
     stet build
     cp -r sample tmp/day
     tmp/main tmp/day
 
-The sample is a made-up day on the Central line, with two things to mend:
+In a terminal of 80 columns, the screen begins like this:
+
+    [Workings]   Night    Uncovered          2 uncovered  0 faults  3 night problems
+    Train Cars From   1      2      3      4      5           Night      km  Insp.
+    5201    12 KYN  │ 95102  97013  97026  97033  97038     › TNA     8,119  missed!
+    5202    12 KYN  │⇄97002  97011  97020  97031  97032     › TNA     2,548
 
 1. Two trips are uncovered, which leaves a train without a siding and a first departure without a
-   train. Press Down, and type `97074` Enter `97087` Enter to give them to 5202.
-2. 5201 is due for inspection but ends at Thane, which can't do one. Press Up and `X` to compare its
-   exchanges, and Enter to make the best. Or press Up, End, `r` and Enter to run it empty to Kurla,
-   and then `R` and Enter to send another train to Thane in its place.
+   train. Press Down, and type `97074` Enter `97087` Enter to give them to 5202. The top line now has
+   "0 uncovered" and "1 night problem".
+2. That problem is that 5201 is due for inspection, but ends at Thane (TNA), which can't do one.
+   Press Up and `X` to compare its exchanges. The best is first, with 5208 at Kalyan (KYN), and its
+   preview says "Solves: 5201 is due, but can't be inspected at TNA". Press Enter to make it, and the
+   top line has "0 night problems".
+3. Press Tab to see the night at each station. The page says "No problems".
+4. Press `e` to export. The bottom line says "Wrote workings.csv and stabling.csv, with 0 uncovered
+   trips and 0 faults."
+5. Press `E`, and type `sat` Enter to write tomorrow's list of trains. Then press `q` to quit.
 
-Then press Tab to see the night, `e` to export, and `E` to write tomorrow's list of trains.
+There are now three more files in tmp/day. They show that 5201 is inspected at Kurla (CLA), and
+starts from there tomorrow on 0 km:
+
+    $ head -n 2 tmp/day/workings.csv tmp/day/stabling.csv tmp/day/sat.csv
+    ==> tmp/day/workings.csv <==
+    train,trip,from,departs,to,arrives,km,status,km_since_inspection,faults
+    5201,95102,KYN,04:40,CSMT,05:45,53.21,covered,7693.21,
+
+    ==> tmp/day/stabling.csv <==
+    train,cars,station,km_since_inspection,siding,inspection,tomorrow,status
+    5201,12,CLA,8119.38,yes,booked,97004,ok
+
+    ==> tmp/day/sat.csv <==
+    train,cars,starts_at,km,due_km,limit_km
+    5201,12,CLA,0.00,8000.00,8600.00
+
+You could do step 2 with empty runs instead. Press Up, End, `r` and Enter to run 5201 empty to Kurla,
+and then `R` and Enter to send 5203 to Thane in its place. To start again, delete tmp/day and copy
+the sample afresh.
 
 ## Keys
 | Key | What it does |
@@ -43,10 +84,9 @@ A run leaves as early as it can. To hold it back, type a time such as `22:30` in
 Always press Enter before a trip's number that starts with a letter. Otherwise the letter is taken
 as a key, so that `K12` adds trip 12, and `X5` opens the exchanges.
 
-## The day's folder
-You supply four UTF-8 CSV files, and a fifth if trains may run empty. Columns may be in any order,
-and others are ignored. No cell may have a line break, even in an ignored column or in links.csv,
-and the program won't start if one has. A ditto mark (`"`) begins such a cell, so don't use one.
+## The files that you supply
+Make a folder for the day, and give its name to the program. It needs four UTF-8 CSV files, and a
+fifth if trains may run empty. Together they're the timetable.
 
 | File | Columns |
 |-|-|
@@ -56,10 +96,20 @@ and the program won't start if one has. A ditto mark (`"`) begins such a cell, s
 | tomorrow.csv | The same columns, for just the first departures: the trips that each need a train to have spent the night there |
 | routes.csv, optional | `from`, `to`, `minutes`, `km`. Each line is one way, on which any train may run empty |
 
-Each change is saved at once in links.csv. If that file has been edited or replaced, or has columns
-of your own, it's first copied to links-replaced-1.csv (or -2, and so on), and the screen says so.
-A run's line there has an empty `trip`, and its `from`, `departs` and `to`. Its minutes and distance
-come from routes.csv.
+Columns may be in any order, and others are ignored. A mistake in any file stops the program from
+starting, and it names the line.
+
+No cell may have a line break, even in an ignored column or in links.csv, and the program won't start
+if one has. A ditto mark (`"`) begins such a cell, so don't use one.
+
+The files are read once, at the start, so restart the program after you edit one.
+
+## How your work is saved
+Each change is saved at once in links.csv, in the day's folder. A run's line there has an empty
+`trip`, and its `from`, `departs` and `to`. Its minutes and distance come from routes.csv.
+
+If links.csv has been edited or replaced, or has columns of your own, it's first copied to
+links-replaced-1.csv (or -2, and so on), and the screen says so.
 
 If you've made any change, and links.csv is missing or different when you quit, it's saved again in
 the same way, after Ctrl-C or SIGTERM too. If it can't be, your links are printed, with the reason.
@@ -68,35 +118,51 @@ If you've made no change, quitting writes nothing.
 Everything is written in the folder that you opened, even if it's been renamed and another has taken
 its name. If it's been deleted, saves and exports fail, and say so.
 
-The files are read once, at the start, and `e` and `E` write what the screen shows. If a timetable
-file has changed since, they then name it, and tell you to restart.
+## Exporting
+`e` and `E` write what the screen shows. If a timetable file has changed since the start, they then
+name it, and tell you to restart.
 
-`e` writes workings.csv, with a line for every trip and run and the uncovered trips last, and
-stabling.csv, with a line for every train and for each first departure that has none. If either is a
-symbolic link, it writes neither. A run has an empty `trip`, and the status `empty` or `fault`.
+### The workings and the stabling
+`e` writes two files. If either is a symbolic link, it writes neither.
+- workings.csv has a line for every trip and run, with the uncovered trips last. A run has an empty
+  `trip`, and the status `empty` or `fault`.
+- stabling.csv has a line for every train, and for each first departure that has none.
 
+### Tomorrow's trains
 `E` asks for a name, such as `sat`, and writes sat.csv, which can serve as the next day's trains.csv.
 Each train starts where it spends the night, on tonight's distance, or on 0 if its inspection is
-booked. A name has 1 to 30 characters from A-Z, a-z, 0-9, `-`, `_` and `.`, and starts with a letter
-or a digit. A file of that name is replaced without asking, unless it's one of the five above,
+booked.
+
+A name has 1 to 30 characters from A-Z, a-z, 0-9, `-`, `_` and `.`, and starts with a letter or a
+digit. A file of that name is replaced without asking, unless it's one of the timetable's five,
 links.csv, a kept copy of links.csv or a symbolic link. So you can't export as `trains`: choose
 another name, and copy that file into the next day's folder as trains.csv.
 
-Before you rely on the night or on that file:
+`E` writes a train's name as it is, so a spreadsheet may run one such as `=1+1` as a formula.
+
+## Before you rely on the night or on tomorrow's trains
 - The night has no end. A train counts as stabled and inspected where its row ends, however late it
   gets there, and even if the row has a fault. So mend the faults first.
 - The next day's folder doesn't know when an inspection finishes. Only tonight's check of the first
   departures in tomorrow.csv allows for it.
-- `E` writes a train's name as it is, so a spreadsheet may run one such as `=1+1` as a formula.
+
+## Speed
+With 300 trains, 4,200 trips and 420 routes, a change takes about 5 ms, `r` and `R` about a tenth of
+a second, and `X` under a second. That's with 21 stations. `X` is slower when the trains share few:
+it takes about 1.2 s with six, and up to 6 s with two. It also slows steeply with more trains: with
+1,500 through one terminus, it takes half a minute or more, and `R` a few seconds.
 
 ## What's proved
 The program opens a folder for writing only once, and writes every file through that opened folder,
 never by a path. That the folder stays the same one when its name is taken is only tested.
 
-The rest are proved for every timetable that the program accepts. Those proofs start once its files
-have been read, and end before a screen is drawn or a file is written.
+The rules below are proved for every timetable that the program accepts. Those proofs start once its
+files have been read, and end before a screen is drawn or a file is written.
 
-The day:
+The proofs don't show that the program never crashes or hangs. Indexes and arithmetic are checked as
+it runs, and the exchange or run that you pick is checked again before it's made.
+
+### The day
 - The timetable has no station, train, trip or route twice, and names only stations that are in
   stations.csv. A route joins two different stations. The turnaround before a trip or a run is that
   of the station it leaves from.
@@ -112,7 +178,7 @@ The day:
 - An exchange swaps the rest of those two rows, and touches no other. It never gives a fault to a
   trip that had none, but a gap or a short turn further along a row goes with those trips.
 
-Empty runs:
+### Empty runs
 - A run has its route's stations, minutes and distance, suits any length, and arrives by 47:59. What
   this page says of a trip's faults, of exchanges and of the night holds for runs too.
 - A run is in one row, and only trips are listed as uncovered. Adding or removing a run changes no
@@ -123,7 +189,7 @@ Empty runs:
 - Such a run goes into that cell, and everything later in the row that had time to turn still has.
   It may leave the train at the wrong station for its next trip.
 
-The night:
+### The night
 - A train's night is counted at the station where its row ends, however late it gets there. It's due
   for inspection exactly when it has reached its `due_km`.
 - A station books no more inspections than it has places, and only for due trains that end there. A
@@ -143,9 +209,10 @@ The night:
 - Every train that was given no siding, every missed inspection, and every first departure that was
   given no train is listed as a problem.
 
-What you see and export:
-- The three pages are drawn from the faults, uncovered trips, night and problems of the current plan,
-  and the `⇄` marks from the exchanges that are allowed at the cursor.
+### What you see and export
+- The faults, uncovered trips, night and problems that are kept for the three pages are those of the
+  current plan, and the exchanges that are kept for the `⇄` marks are those that are allowed at the
+  cursor. Drawing them is only tested.
 - workings.csv has one line for each trip. It names the trip's train and says `fault` exactly when
   the trip has one, or else it says `uncovered`. It has as many lines with no trip as there are runs.
   None of those says `uncovered`, and for each run there's one with its train and status.
@@ -157,33 +224,36 @@ What you see and export:
 - The check of a name for `E` passes exactly those with the length and characters given above. That
   the box obeys it, and adds `.csv`, is only tested.
 
-The proofs don't show that the program never crashes or hangs. Indexes and arithmetic are checked as
-it runs, and the exchange or run that you pick is checked again before it's made.
+## What's only tested
+Tests check the following on examples, and much of it on generated days too. None of it is proved.
 
-These are only tested:
-- That every line of a file is read, with each cell in the right field, and the messages for mistakes.
-  That includes refusing a cell with a line break.
-- That as many trains and departures as possible get a siding or a train, which go without, and that
-  as few trains with a problem as possible are sent out. That's compared with an exhaustive search.
-- Which fault is named, and that a trip which would fit is suggested.
-- That `x` and `X` list the exchanges that are allowed, with the best first.
-- That `r` lists every run that's found, which of them `R` lists, their order, and the counts that
-  are shown with each. That's compared with a slow model that works out the whole night for each.
-- The reasons that are given for the routes that aren't offered.
-- The exports' headings, the other columns of `e`'s files, such as times and distances, and the order
-  of the workings.
-- That tomorrow's trains have two decimals in each distance, and read back as trains.csv.
-- The screens' text, the keys, the previews with the faults that they carry over or give, paging
-  through them in a short terminal, and undo and redo. Colours aren't tested.
-- That links.csv reads back as the plan that was saved, with its runs.
-- Saving and writing the exports, including a power cut, a full disk, a second copy of the
-  program and edits to links.csv while it runs. So is that an export never changes the timetable's
-  files or links.csv, whatever symbolic links the folder has or name `E` is given, and that `E`
-  doesn't replace a kept copy of links.csv.
-- That a changed plan is in links.csv or is printed when the program ends.
-- The exports' warning that a timetable file has changed.
+### Reading the files
+- Every line of a file is read, with each cell in the right field, and a mistake gets the right
+  message. A cell with a line break is refused.
+- links.csv reads back as the plan that was saved, with its runs.
 
-With 300 trains, 4,200 trips and 420 routes, a change takes about 5 ms, `r` and `R` about a tenth of
-a second, and `X` under a second. That's with 21 stations. `X` is slower when the trains share few:
-it takes about 1.2 s with six, and up to 6 s with two. It also slows steeply with more trains: with
-1,500 through one terminus, it takes half a minute or more, and `R` a few seconds.
+### The night and the offers
+- As many trains get a siding, and as many departures a train, as possible. The right ones go
+  without, and as few trains with a problem as possible are sent out. The tests compare all that with
+  an exhaustive search.
+- The right fault is named, and a trip that would fit is suggested.
+- `x` and `X` list the exchanges that are allowed, with the best first.
+- `r` lists every run that's found, and `R` those that would help, in the right order and with the
+  right counts. The tests compare them with a slow model that works out the whole night for each.
+- Each route that isn't offered is given the right reason.
+
+### The screen
+- The screens have the right text, and the keys work, including undo and redo. Colours aren't tested.
+- A preview shows the faults that it would carry over or give, and can be paged through in a short
+  terminal.
+
+### Saving and exporting
+- Saving and exporting cope with a power cut, a full disk, a second copy of the program, and edits to
+  links.csv while it runs.
+- A changed plan is in links.csv, or is printed, when the program ends.
+- An export never changes the timetable's files or links.csv, whatever symbolic links the folder has
+  or name `E` is given. Nor does `E` replace a kept copy of links.csv.
+- An export warns if a timetable file has changed.
+- The exports have the right headings, and the workings are in order. The columns of `e`'s files that
+  the proofs leave out, such as times and distances, are right.
+- Tomorrow's trains have two decimals in each distance, and read back as trains.csv.
