@@ -1,5 +1,5 @@
 // Finds the exchanges that a plan allows, and makes them.
-import ./plan { Cell, Plan, is_faultless, row_trips, times_worked }
+import ./plan { Cell, Plan, is_faultless, row_trips }
 import ./takeover { Obstacle, Side, can_exchange }
 import ./timetable { Train, Trip }
 

@@ -1,4 +1,4 @@
-import ./desk as desks { Desk, all_covered, delete, dialog_lines }
+import ./desk as desks { Desk, all_covered, dialog_lines }
 
 const title = "Export tomorrow's trains"
 

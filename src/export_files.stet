@@ -1,7 +1,7 @@
 // The CSV files that go out: two for the sheds and the crews, to be opened in a spreadsheet, and
 // the list of trains that this program reads the next day.
 import csv
-import ./checks { Fault }
+import ./checks
 import ./matching { times_held }
 import ./night { Night, Stabled }
 import ./plan { Plan, is_faultless, row_trips, times_worked }

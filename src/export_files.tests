@@ -4,7 +4,7 @@ import ./plan as plans
 import ./row_notation { plan_on, rows_text }
 import ./run_day { day_with_spare }
 import ./small_day
-import ./timetable { Distance, Timetable }
+import ./timetable { Distance }
 import ./timetable_files { Files }
 
 test "the workings give each train's trips, their faults, and what's uncovered" {

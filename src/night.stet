@@ -4,7 +4,7 @@ import ./inspections
 import ./matching { times_held }
 import ./plan { Plan, row_trips }
 import ./siding_space { Siding, count_sidings, count_stabled, fits_in, lists_space, space_for }
-import ./timetable { Cars, Km, Sidings, Station, Timetable, Train, Trip, minutes_per_day }
+import ./timetable { Cars, Km, Timetable, Train, Trip, minutes_per_day }
 
 pub type Inspection = not_due | booked | missed
 

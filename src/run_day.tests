@@ -39,5 +39,3 @@ pub fn files_with_spare(kms: [Distance; 2] = [7990, 100]) -> Files {
 pub fn day_with_spare(kms: [Distance; 2] = [7990, 100]) -> Timetable {
   timetable_files.parse(files_with_spare(kms))
 }
-
-fn trip_lines(trips: [Str]) -> Text { trips.map(trip => "{trip},50,12,15\n").join("") }
