@@ -3,7 +3,8 @@ import ./row_notation { plan_on, rows_text }
 import ./run_day
 import ./timetable { last_minute }
 
-// A slow model, from the ticket's words. It tries each minute in turn, and reviews the whole plan.
+// A slow model of the rules for runs in README.md and NOTES.md. It tries each minute in turn, and
+// reviews the whole plan.
 fn slow_offers(plan: Plan, cell: Cell, not_before: Time) -> List<Offer> {
   (train, trips) = (plan.day.trains[cell.train], plan.trips_of(cell.train))
   worked = trips[..cell.column]
